@@ -1,0 +1,88 @@
+// A house, its pipework, and where its rooms settle for given settings.
+import ./network { Flow, Network }
+import ./pipe { Pipe }
+import ./room { Room }
+import ./valve { Notch }
+
+pub const coolest_water = 30
+pub const hottest_water = 60
+
+const riser_meters = 3.0
+const main_meters = 4.0
+
+// The temperature of the water that leaves the heat pump, in whole degrees.
+pub type Water = Int where coolest_water <= it <= hottest_water
+
+// All that an installer can change. There's a notch for each room.
+pub data Settings { notches: List<Notch>, water: Water }
+
+pub data House {
+  // These go from the ground floor up, and along each floor away from the heat pump.
+  rooms: List<Room>,
+  rooms_per_floor: Int,
+} where rooms_per_floor > 0
+
+pub fn House.floor_count(self) -> Int { @rooms.size.ceil_div(@rooms_per_floor) }
+
+pub fn House.floor_of(self, index: Int) -> Int { index / @rooms_per_floor }
+
+pub fn House.column_of(self, index: Int) -> Int { index % @rooms_per_floor }
+
+pub fn House.flow(self, notches: [Notch]) -> Flow {
+  claim every index, notch in notches {
+    if notch == valve.closed { result.through(index) == 0 }
+  }
+
+  network.solve(@riser_to(0), notches)
+}
+
+pub fn House.settled_air(self, index: Int, flow: Flow, water: Water) -> F64 {
+  @rooms[index].settled_air(flow.through(index), F64(water))
+}
+
+// Whether a room settles below its target, although its radiator is large enough.
+pub fn House.is_short(self, index: Int, flow: Flow, water: Water) -> Bool {
+  not @rooms[index].is_undersized()
+    and not @rooms[index].is_warm_at(@settled_air(index, flow, water))
+}
+
+pub fn House.is_warm(self, flow: Flow, water: Water) -> Bool {
+  claim result == (every index in 0..@rooms.size { not @is_short(index, flow, water) })
+
+  for index in 0..@rooms.size {
+    if @is_short(index, flow, water) { return false }
+  }
+
+  true
+}
+
+// The coolest water that leaves no room short, or none if even the hottest does.
+pub fn House.lowest_water(self, flow: Flow) -> Water? {
+  claim if result is some(lowest) { @is_warm(flow, lowest) }
+  claim every water in coolest_water..(result else hottest_water + 1) { not @is_warm(flow, water) }
+
+  for water in coolest_water..=hottest_water {
+    if @is_warm(flow, water) { return water }
+  }
+
+  none
+}
+
+fn House.riser_to(self, floor: Int) -> Network {
+  run = Pipe { route: :riser(floor), bore: :wide, meters: riser_meters }
+  along = @main_to(floor * @rooms_per_floor)
+  :pipe(run, if floor + 1 < @floor_count() { :tee(along, @riser_to(floor + 1)) } else { along })
+}
+
+fn House.main_to(self, index: Int) -> Network {
+  run = Pipe { route: :main(index), bore: :standard, meters: main_meters }
+  tail = @tail_to(index)
+  goes_on = index + 1 < @rooms.size and @floor_of(index + 1) == @floor_of(index)
+  :pipe(run, if goes_on { :tee(tail, @main_to(index + 1)) } else { tail })
+}
+
+fn House.tail_to(self, index: Int) -> Network {
+  fed = @rooms[index]
+  run = Pipe { route: :tail(index), bore: fed.tail_bore, meters: F64(fed.tail_meters) }
+  :pipe(run, :radiator(index))
+}

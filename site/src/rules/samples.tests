@@ -1,0 +1,22 @@
+// Small houses for the tests of the rules.
+import ./house { House }
+import ./room { Room }
+
+const living = Room { name: "Living room", kind: :living, heat_loss: 900, catalog_watts: 4200 }
+const study = Room { name: "Study", kind: :study, heat_loss: 500, catalog_watts: 2200 }
+
+const bedroom = Room {
+  name: "Bedroom",
+  kind: :bedroom,
+  heat_loss: 700,
+  catalog_watts: 3200,
+  tail_bore: :microbore,
+  tail_meters: 12,
+}
+
+pub const flat = House { rooms: [living, study, bedroom], rooms_per_floor: 3 }
+
+pub const flat_with_small_radiator = House {
+  rooms: [living, Room { ..study, catalog_watts: 900 }, bedroom],
+  rooms_per_floor: 3,
+}
