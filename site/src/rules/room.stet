@@ -33,6 +33,11 @@ pub data Room {
   tail_meters: Int = 2,
 }
 
+// The same room at the end of a long, thin pipe.
+pub fn Room.on_microbore(self, meters: Int) -> Room {
+  Room { ..self, tail_bore: :microbore, tail_meters: meters }
+}
+
 pub fn Room.target(self) -> Int { @kind.target }
 
 // Thermometers read to a tenth of a degree, and a room is judged by what they'd read.
@@ -51,7 +56,13 @@ pub fn Room.is_undersized(self) -> Bool { @most_watts() < @heat_loss }
 
 pub fn Room.watts_per_degree(self) -> F64 { F64(@heat_loss) / (F64(@target()) - outdoors) }
 
-pub fn Room.watts_lost(self, air: F64) -> F64 { @watts_per_degree() * (air - outdoors) }
+// A room that's off its target also trades heat through its inside walls. The rest of the house is
+// taken to be at that same target, so that one room's fault never shows up in another.
+pub fn Room.watts_lost(self, air: F64) -> F64 {
+  to_outdoors = @watts_per_degree() * (air - outdoors)
+  to_other_rooms = @watts_per_degree() * (air - F64(@target()))
+  to_outdoors + to_other_rooms
+}
 
 // The temperature at which water leaves the radiator in a steady flow. This is the exact solution
 // for water that cools as it goes along, so it holds for a trickle too.

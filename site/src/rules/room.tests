@@ -20,7 +20,8 @@ test "the outlet matches a radiator that's worked out in thin slices" {
 
 test "a settled room loses what its radiator gives" (liters: Liters, inlet: Inlet) {
   air = study.settled_air(liters * 1000, F64(inlet))
-  expect study.watts_given(liters * 1000, F64(inlet), air).is_near(30.0 * (air + 3.0), 0.01)
+  expect study.watts_given(liters * 1000, F64(inlet), air)
+    .is_near(690.0 + 60.0 * (air - 20.0), 0.01)
 }
 
 test "more water or hotter water makes a room warmer" (liters: Liters, inlet: Inlet) {
@@ -29,8 +30,8 @@ test "more water or hotter water makes a room warmer" (liters: Liters, inlet: In
   expect study.settled_air(liters * 1000, F64(inlet + 1)) > air
 }
 
-test "with no water, a room settles at the temperature outdoors" {
-  expect study.settled_air(0, 60.0) == -3.0
+test "with no water, a room settles halfway between the house and the outdoors" {
+  expect study.settled_air(0, 60.0).is_near(8.5, 0.001)
 }
 
 test "a room is warm just when its thermometer reads its target" {
