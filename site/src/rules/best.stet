@@ -1,13 +1,17 @@
 // Finds the best that anyone could do in a house, which sets the trainee's goal.
 import ./house { House, Settings, Water, coolest_water, hottest_water }
+import ./network { Flow }
 import ./valve { Notch }
 
-// The coolest water that any setting of the valves allows, and the narrowest notches that allow it.
-// It's none if the house can't be warmed at all.
+// This much water carries a watt while cooling by 8°.
+const fair_milliliters_per_watt = 108
+
+// The coolest water at which every room can have its share, and the narrowest notches that allow
+// it. It's none if the house can't be warmed at all.
 //
-// Every valve starts at its first notch, and is opened only when its room is short. Opening the
+// Every valve starts at its first notch, and is opened only when its room wants more. Opening the
 // others or cooling the water could only make that room colder, so no notch is ever opened in vain,
-// and a room that's short while wide open shows that no setting works.
+// and a room that wants more while wide open shows that no setting works.
 pub fn best_settings(home: House) -> Settings? {
   claim if result is some(best) { home.is_warm(home.flow(best.notches), best.water) }
 
@@ -24,9 +28,18 @@ pub fn best_settings(home: House) -> Settings? {
 fn opened_until_warm(home: House, take notches: List<Notch>, water: Water) -> List<Notch>? {
   loop {
     flow = home.flow(notches)
-    if home.is_warm(flow, water) { return notches }
-    for index in 0..home.rooms.size {
-      if home.is_short(index, flow, water) { notches[index] = try Notch.of(notches[index] + 1) }
-    }
+    index = first_wanting(home, flow, water) else return notches
+    notches[index] = try Notch.of(notches[index] + 1)
   }
+}
+
+fn first_wanting(home: House, flow: Flow, water: Water) -> Int? {
+  for index, room in home.rooms {
+    // An undersized radiator can't warm its room, but the goal mustn't rely on starving it.
+    is_stinted =
+      room.is_undersized() and flow.through(index) < room.most_watts() * fair_milliliters_per_watt
+    if is_stinted or home.is_short(index, flow, water) { return index }
+  }
+
+  none
 }

@@ -3,7 +3,6 @@ import math
 
 pub table Bore | inside_mm: F64 {
   microbore    | 6.6
-  narrow       | 8.6
   standard     | 13.6
   wide         | 20.2
 }

@@ -1,0 +1,68 @@
+// The houses that the trainee is sent to.
+import ./best { best_settings }
+import ./house { House, Settings }
+import ./room { Room }
+
+// The trainee may be this many degrees above the best that's possible.
+const leeway = 1
+
+pub data Visit { title: Text, complaint: Text, home: House, as_found: Settings, best: Settings }
+
+pub fn Visit.new(title: Str, complaint: Str, take home: House, take as_found: Settings) -> Visit {
+  best = best_settings(home) else panic("every house can be warmed")
+  Visit { title, complaint, home, as_found, best }
+}
+
+// The hottest water that counts as a success.
+pub fn Visit.goal(self) -> Int { @best.water + leeway }
+
+pub fn cottage() -> Visit {
+  rooms: List<Room> = [
+    Room { name: "Living room", kind: :living, heat_loss: 1000, catalog_watts: 4600 },
+    Room { name: "Kitchen", kind: :kitchen, heat_loss: 650, catalog_watts: 2900 },
+    Room { name: "Bathroom", kind: :bathroom, heat_loss: 380, catalog_watts: 1900 },
+    Room { name: "Bedroom", kind: :bedroom, heat_loss: 760, catalog_watts: 3500 }.on_microbore(16),
+  ]
+  Visit(
+    "Wren Cottage",
+    "The bedroom never gets warm. Can't you just turn the heat pump up?",
+    House { rooms, rooms_per_floor: 2 },
+    Settings { notches: [8, 8, 8, 8], water: 42 },
+  )
+}
+
+pub fn semi() -> Visit {
+  rooms: List<Room> = [
+    Room { name: "Kitchen", kind: :kitchen, heat_loss: 560, catalog_watts: 2700 },
+    Room { name: "Dining room", kind: :dining, heat_loss: 620, catalog_watts: 3200 },
+    Room { name: "Living room", kind: :living, heat_loss: 1150, catalog_watts: 5600 },
+    Room { name: "Bathroom", kind: :bathroom, heat_loss: 340, catalog_watts: 1900 },
+    Room { name: "Study", kind: :study, heat_loss: 420, catalog_watts: 2000 },
+    Room { name: "Bedroom", kind: :bedroom, heat_loss: 720, catalog_watts: 3500 }.on_microbore(10),
+  ]
+  Visit(
+    "14 Alder Road",
+    "Your colleague fiddled with everything and turned it right up. We're roasting, except in the study, and the bills are awful.",
+    House { rooms, rooms_per_floor: 3 },
+    Settings { notches: [8, 7, 1, 8, 0, 8], water: 54 },
+  )
+}
+
+pub fn townhouse() -> Visit {
+  rooms: List<Room> = [
+    Room { name: "Kitchen", kind: :kitchen, heat_loss: 540, catalog_watts: 2500 },
+    Room { name: "Dining room", kind: :dining, heat_loss: 600, catalog_watts: 2900 },
+    Room { name: "Living room", kind: :living, heat_loss: 1050, catalog_watts: 4900 },
+    Room { name: "Bathroom", kind: :bathroom, heat_loss: 330, catalog_watts: 1700 },
+    Room { name: "Bedroom", kind: :bedroom, heat_loss: 560, catalog_watts: 2400 },
+    Room { name: "Nursery", kind: :bedroom, heat_loss: 430, catalog_watts: 1900 }.on_microbore(6),
+    Room { name: "Study", kind: :study, heat_loss: 420, catalog_watts: 1900 },
+    Room { name: "Loft", kind: :bedroom, heat_loss: 780, catalog_watts: 1700 },
+  ]
+  Visit(
+    "The Old Bakery",
+    "Two of the bedrooms have been cold ever since we converted the loft.",
+    House { rooms, rooms_per_floor: 3 },
+    Settings { notches: [8, 8, 8, 8, 8, 8, 8, 8], water: 44 },
+  )
+}

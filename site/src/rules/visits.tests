@@ -1,0 +1,21 @@
+test "each house starts with a cold room, and balancing saves at least 8° over turning it up" {
+  visit = each(cottage(), semi(), townhouse())
+  found = visit.home.flow(visit.as_found.notches)
+  expect not visit.home.is_warm(found, visit.as_found.water)
+  expect not visit.home.is_warm(found, visit.best.water + 7)
+  expect visit.goal() <= 45
+}
+
+test "only the bakery's loft has an undersized radiator" {
+  rooms = [cottage(), semi(), townhouse()].flat_map(visit => visit.home.rooms)
+  expect rooms.filter(it => it.is_undersized()).map(it => it.name) == ["Loft"]
+}
+
+test "the loft stays cold even with all of the water, and the goal doesn't rely on starving it" {
+  visit = townhouse()
+  loft = visit.home.rooms[7]
+  with_all = visit.home.settled_air(7, visit.home.flow([0, 0, 0, 0, 0, 0, 0, 8]), 45)
+  with_best = visit.home.settled_air(7, visit.home.flow(visit.best.notches), 45)
+  expect not loft.is_warm_at(with_all)
+  expect with_all - with_best < 1.0
+}
