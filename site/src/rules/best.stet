@@ -34,6 +34,8 @@ fn opened_until_warm(home: House, take notches: List<Notch>, water: Water) -> Li
 }
 
 fn first_wanting(home: House, flow: Flow, water: Water) -> Int? {
+  claim if result is none { home.is_warm(flow, water) }
+
   for index, room in home.rooms {
     // An undersized radiator can't warm its room, but the goal mustn't rely on starving it.
     is_stinted =

@@ -1,0 +1,34 @@
+test "as it's found, the cottage's bedroom is starved" {
+  visit = visits.cottage()
+  expect judge(visit, visit.as_found)
+    == Verdict { outcome: :left_cold, findings: [:warm, :warm, :warm, :starved] }
+}
+
+test "turning up the heat pump warms the bedroom, but isn't a success" {
+  expect judge(visits.cottage(), Settings { notches: [8, 8, 8, 8], water: 55 }).outcome
+    == :running_hot
+}
+
+test "every house can be balanced, with one degree to spare" {
+  visit = each(visits.cottage(), visits.semi(), visits.townhouse())
+  outcomes = [-1, 0, 1, 2].map(
+    extra => judge(visit, Settings { ..visit.best, water: visit.best.water + extra }).outcome
+  )
+  expect outcomes == [:left_cold, :balanced, :balanced, :running_hot]
+}
+
+test "water that no balance could work with is blamed, and not the valves" {
+  visit = visits.cottage()
+  expect judge(visit, Settings { ..visit.best, water: 32 }).findings
+    .all(it => it == :water_too_cool)
+}
+
+test "the cold loft doesn't spoil a success, unless it's shut off" {
+  visit = visits.townhouse()
+  expect judge(visit, visit.best).findings[7] == :undersized
+
+  var settings = copy visit.best
+  settings.notches[7] = 0
+  expect judge(visit, settings).findings[7] == :shut_off
+  expect judge(visit, settings).outcome == :left_cold
+}
