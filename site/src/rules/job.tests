@@ -1,0 +1,90 @@
+type CottageRoom = Int where 0 <= it <= 3
+type Steps = Int where 0 <= it <= 80
+type Act = turn(CottageRoom, Notch) | set_water(Water) | wait(Steps)
+
+fn settle(edit job: Job) {
+  for _ in 0..12 * 60 / step_minutes {
+    if job.is_settled() { return }
+    job.wait_a_step()
+  }
+
+  panic("the house didn't settle in twelve hours")
+}
+
+fn cottage_after(acts: [Act]) -> Job {
+  var job = Job(visits.cottage())
+  for act in acts {
+    match act {
+      :turn(room, notch) => job.turn_valve(room, notch)
+      :set_water(water) => job.set_water(water)
+      :wait(steps) => for _ in 0..steps { job.wait_a_step() }
+    }
+  }
+
+  job
+}
+
+fn marks(job: Job) -> List<Bool> { job.adjustments.map(it => it.was_early) }
+
+test "whatever was done, the rooms come to rest at the temperatures that are judged" (
+  acts: List<Act>,
+) {
+  var job = cottage_after(acts)
+  settle(edit job)
+  for index, reading in job.now {
+    expect reading.air == job.visit.home.settled_air(index, job.flow(), job.settings.water)
+  }
+
+  job.wait_a_step()
+  expect job.is_settled()
+}
+
+test "the log leads from the settings that were found to those that were left" (acts: List<Act>) {
+  job = cottage_after(acts)
+  var settings = copy job.visit.as_found
+  for change in job.adjustments {
+    expect change.from != change.to
+    match change.control {
+      :valve(room) => expect replace(edit settings.notches[room], change.to) == change.from
+      :heat_pump => expect replace(edit settings.water, change.to) == change.from
+    }
+  }
+
+  expect settings == job.settings
+  expect marks(job).first() != true
+}
+
+test "an adjustment is early unless the one before has settled" {
+  var job = cottage_after([:turn(0, 4), :turn(1, 3), :wait(3), :set_water(40)])
+  settle(edit job)
+  job.turn_valve(2, 2)
+  expect marks(job) == [false, true, true, false]
+}
+
+test "clicks on one valve are one adjustment, until time passes" {
+  job = cottage_after([:turn(0, 7), :turn(0, 6), :turn(0, 3), :wait(1), :turn(0, 2)])
+  expect job.adjustments == [
+    Adjustment { minute: 0, control: :valve(0), from: 8, to: 3, was_early: false },
+    Adjustment { minute: 5, control: :valve(0), from: 3, to: 2, was_early: true },
+  ]
+}
+
+test "a click that's taken back at once leaves the house settled" {
+  job = cottage_after([:turn(0, 7), :turn(0, 8)])
+  expect job.adjustments.is_empty() and job.is_settled()
+}
+
+test "a room that's still warm from hotter water earns nothing" {
+  job = cottage_after([:set_water(60), :wait(80), :set_water(40), :wait(1)])
+  expect job.visit.home.rooms[3].is_warm_at(job.now[3].air)
+  expect job.verdict().outcome == :left_cold
+}
+
+test "a return pipe shows an adjustment before its room does" {
+  var job = cottage_after([:turn(0, 2), :wait(3)])
+  (start, soon) = (job.past[0][0], job.now[0])
+  settle(edit job)
+  end = job.now[0]
+  expect (soon.outlet - start.outlet) / (end.outlet - start.outlet) > 0.5
+  expect (soon.air - start.air) / (end.air - start.air) < 0.25
+}
