@@ -48,6 +48,15 @@ pub fn Flow.through(self, room: Int) -> Rate {
   }
 }
 
+// Every pipe from here on, with the rate through it.
+pub fn Flow.pipes(self) -> List<(Pipe, Rate)> {
+  match @onward {
+    :radiator(_) => []
+    :pipe(run, beyond) => [(run, @rate)] + beyond.pipes()
+    :tee(first, second) => first.pipes() + second.pipes()
+  }
+}
+
 pub fn liters_an_hour(rate: Rate) -> Int { rate / 1000 + rate % 1000 / 500 }
 
 // The page shows whole liters, so its figures at a junction may disagree by this much.

@@ -1,0 +1,20 @@
+/* --unit is one unit of the picture's viewBox, so the panel scales with the room under it. */
+.room {
+  --unit: calc(100cqw / var(--picture-width));
+  position: absolute;
+  left: calc(var(--x) * var(--unit));
+  top: calc(var(--y) * var(--unit));
+  width: calc(280 * var(--unit));
+  height: calc(150 * var(--unit));
+  font-size: calc(14 * var(--unit));
+  font-variant-numeric: tabular-nums;
+  line-height: 1.15;
+  color: #33262a;
+}
+
+.climate { position: absolute; left: 1em; top: 0.7em }
+.climate > * { margin: 0 }
+h3 { font-size: 1.05em; font-weight: 600; line-height: inherit }
+.air { font-size: 2em; font-weight: 700; letter-spacing: -0.02em }
+.target { font-size: 0.88em }
+.cold .climate { color: #0f3f7d }

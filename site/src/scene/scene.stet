@@ -1,0 +1,40 @@
+// The cutaway house. It's a picture with a panel of controls laid over each room.
+import ../session
+import ./backdrop { Backdrop }
+import ./interior { Radiator, Walls }
+import ./layout { room_x, room_y }
+import ./pipework { HeatPump, Pipework }
+import ./room_panel { RoomPanel }
+
+pub view Scene() {
+  home = session.home
+
+  <div class="scene" style.--picture-width={layout.width(home)}>
+    <svg
+      viewBox="0 0 {layout.width(home)} {layout.height(home)}"
+      role="img"
+      aria-label="The house, cut away to show its pipes and radiators"
+    >
+      <Backdrop home={home}/>
+      for index, room in home.rooms key index {
+        <g transform="translate({room_x(home, index)} {room_y(home, index)})">
+          <Walls heated={room} air={session.current.now[index].air}/>
+        </g>
+      }
+      <Pipework home={home} flow={session.flow}/>
+      <HeatPump home={home} water={session.settings.water} is_running={session.flow.rate > 0}/>
+      for index, room in home.rooms key index {
+        <g transform="translate({room_x(home, index)} {room_y(home, index)})">
+          <Radiator
+            heated={room}
+            reading={session.current.now[index]}
+            notch={session.settings.notches[index]}
+          />
+        </g>
+      }
+    </svg>
+    for index, room in home.rooms key index {
+      <RoomPanel index={index} heated={room} reading={session.current.now[index]}/>
+    }
+  </div>
+}
