@@ -1,8 +1,9 @@
 import ./scene/scene { Scene }
+import ./toolbar { Toolbar }
 
 view Page() {
   <div class="app">
     <header class="masthead"><h1>"Balancing the Radiators"</h1></header>
-    <main><Scene/></main>
+    <main><Toolbar/><Scene/></main>
   </div>
 }

@@ -9,6 +9,7 @@
   font-size: calc(14 * var(--unit));
   font-variant-numeric: tabular-nums;
   line-height: 1.15;
+  background: none;
   color: #33262a;
 }
 
@@ -18,3 +19,9 @@ h3 { font-size: 1.05em; font-weight: 600; line-height: inherit }
 .air { font-size: 2em; font-weight: 700; letter-spacing: -0.02em }
 .target { font-size: 0.88em }
 .cold .climate { color: #0f3f7d }
+
+.valve { position: absolute; right: 0.8em; top: 0.7em }
+.notch { font-size: 0.95em }
+.pips { display: flex; justify-content: center; gap: 0.12em; margin-top: 0.2em }
+.pips i { width: 0.33em; height: 0.45em; border-radius: 0.1em; background: #ddd3ca }
+.pips .lit { background: #d9501f }

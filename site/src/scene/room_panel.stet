@@ -1,7 +1,9 @@
 // A room's temperature and controls.
 import ../rules/room { Room }
 import ../rules/temperatures { Reading }
+import ../rules/valve
 import ../session
+import ../stepper { Stepper }
 import ../wording { degrees }
 import ./layout
 
@@ -9,7 +11,7 @@ pub view RoomPanel(index: Int, heated: Room, reading: Reading) {
   is_cold = not heated.is_warm_at(reading.air)
 
   <section
-    class="room"
+    class="room light"
     class.cold={is_cold}
     aria-label={heated.name}
     style.--x={layout.room_x(session.home, index)}
@@ -22,5 +24,27 @@ pub view RoomPanel(index: Int, heated: Room, reading: Reading) {
         if is_cold { "Cold, needs {heated.target()}°" } else { "Needs {heated.target()}° ✓" }
       </p>
     </div>
+    <Valve index={index} name={heated.name}/>
   </section>
+}
+
+view Valve(index: Int, name: Str) {
+  notch = session.settings.notches[index]
+
+  <div class="valve">
+    <Stepper
+      down="Close the {name} valve a notch"
+      up="Open the {name} valve a notch"
+      is_lowest={notch == valve.closed}
+      is_highest={notch == valve.wide_open}
+      on.step={session.turn_valve(index, value)}
+    >
+      <span class="notch">
+        if notch == valve.closed { "Closed" } else { "Valve {notch}" }
+      </span>
+      <span class="pips">
+        for pip in 1..=valve.wide_open { <i class.lit={pip <= notch}></i> }
+      </span>
+    </Stepper>
+  </div>
 }

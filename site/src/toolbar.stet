@@ -1,0 +1,62 @@
+// The heat pump's dial and the clock.
+import ./rules/house
+import ./session
+import ./stepper { Stepper }
+import ./wording
+
+pub view Toolbar() {
+  <div class="toolbar">
+    <WaterDial/>
+    <ClockFace/>
+    <WaitButtons/>
+  </div>
+}
+
+view WaterDial() {
+  water = session.settings.water
+
+  <div class="dial">
+    <span class="caption">"Heat pump water"</span>
+    <Stepper
+      down="Cooler water"
+      up="Hotter water"
+      is_lowest={water == house.coolest_water}
+      is_highest={water == house.hottest_water}
+      on.step={session.turn_water(value)}
+    >
+      <span class="water">"{water}°"</span>
+    </Stepper>
+  </div>
+}
+
+view ClockFace() {
+  is_settled = session.current.is_settled()
+
+  <div class="clock">
+    <span class="caption">"Time on site"</span>
+    <div class="face">
+      <span class="elapsed">{wording.time(session.current.minute())}</span>
+      <span
+        role="status"
+        class="settling badge"
+        class.success={is_settled}
+        class.warning={not is_settled}
+      >
+        if is_settled { "Settled" } else { "Not settled" }
+      </span>
+    </div>
+  </div>
+}
+
+view WaitButtons() {
+  <div role="group" aria-labelledby="wait-caption">
+    <span class="caption" id="wait-caption">"Let time pass"</span>
+    <div class="face">
+      <button on.click={session.wait_minutes(15)}>"15 min"</button>
+      <button on.click={session.wait_minutes(60)}>"1 hour"</button>
+      <button disabled={session.current.is_settled()} on.click={session.wait_until_settled()}>
+        "Until settled"
+      </button>
+    </div>
+  </div>
+}

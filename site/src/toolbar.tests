@@ -1,0 +1,62 @@
+import test_tabs { css, open_tab, wait }
+import ./steps { click_times, settle, text, throttle }
+
+with test_tabs
+
+test "throttling the bathroom warms the bedroom, but only as time passes" {
+  tab = open_tab("/")
+  throttle(tab, "Bathroom", 6)
+  wait(10s)
+  expect text(tab, ".notch") == "Valve 8 | Valve 8 | Valve 2 | Valve 8"
+  expect text(tab, ".air") == "22.8° | 22.1° | 24.6° | 16.8°"
+  expect text(tab, ".settling") == "Not settled"
+
+  settle(tab)
+  expect text(tab, ".air") == "23.0° | 22.3° | 22.8° | 19.2°"
+  expect text(tab, ".settling") == "Settled"
+
+  stopped_at = text(tab, ".elapsed")
+  wait(10s)
+  expect text(tab, ".elapsed") == stopped_at
+}
+
+test "waits add up, even if they're pressed in a hurry" {
+  tab = open_tab("/")
+  click_times(tab, "1 hour", 2)
+  tab.click("15 min")
+  wait(10s)
+  expect text(tab, ".elapsed") == "2 h 15 min"
+}
+
+test "touching a control stops the clock" {
+  control = each("Cooler water", "Close the Kitchen valve a notch")
+  tab = open_tab("/")
+  tab.click("1 hour")
+  wait(130ms)
+  tab.click(control)
+  wait(10s)
+  expect text(tab, ".elapsed") == "0 h 15 min"
+}
+
+test "a valve stops at each end, and no water is drawn moving toward a closed one" {
+  tab = open_tab("/")
+  expect tab.is_disabled("Open the Kitchen valve a notch")
+  expect tab.count(css(".current")) == 20
+
+  // The kitchen's main and its tail each have a flow pipe and a return pipe.
+  throttle(tab, "Kitchen", 8)
+  expect tab.is_disabled("Close the Kitchen valve a notch")
+  expect text(tab, ".notch") == "Valve 8 | Closed | Valve 8 | Valve 8"
+  expect tab.count(css(".current")) == 16
+}
+
+test "turning up the heat pump warms the bedroom, and roasts the rest" {
+  tab = open_tab("/")
+  click_times(tab, "Hotter water", 8)
+  settle(tab)
+  expect text(tab, ".water, .pump-display") == "50° | 50°"
+  expect text(tab, ".air") == "26.6° | 25.8° | 28.9° | 19.1°"
+
+  click_times(tab, "Hotter water", 10)
+  expect tab.is_disabled("Hotter water")
+}
