@@ -2,6 +2,7 @@
 import ./rules/house { Water }
 import ./rules/job { Job }
 import ./rules/temperatures { step_minutes }
+import ./rules/thermometers { Spot }
 import ./rules/valve { Notch }
 import ./rules/visits
 
@@ -29,6 +30,8 @@ pub fn turn_water(degrees: Int) {
   @waiting = :stopped
   @current.set_water(water)
 }
+
+pub fn toggle_clip(spot: Spot) { @current.toggle_clip(spot) }
 
 pub fn wait_minutes(minutes: Int) {
   @waiting = :minutes(if @waiting is :minutes(left) { left + minutes } else { minutes })

@@ -9,6 +9,8 @@ pub fn throttle(tab: BrowserTab, room: Str, notches: Int) {
   click_times(tab, "Close the {room} valve a notch", notches)
 }
 
+pub fn clip(tab: BrowserTab, pipe: Str) { tab.click("Thermometer on the {pipe} pipe") }
+
 pub fn settle(tab: BrowserTab) {
   tab.click("Until settled")
   wait(6s)

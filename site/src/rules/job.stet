@@ -3,6 +3,7 @@ import ./house { Settings, Water }
 import ./logbook { Adjustment, Control }
 import ./network { Flow }
 import ./temperatures { Reading, step_minutes }
+import ./thermometers { Kit, Spot }
 import ./valve { Notch }
 import ./verdict { Verdict }
 import ./visits { Visit }
@@ -14,6 +15,7 @@ pub type Job {
   // The readings at each earlier step, from the trainee's arrival on.
   pub readonly past: List<List<Reading>> = [],
   pub readonly adjustments: List<Adjustment> = [],
+  pub readonly kit: Kit = Kit(),
   // Where the readings are heading. It's kept because it's slow to work out at every step.
   settled: List<Reading>,
 }
@@ -64,6 +66,8 @@ pub fn Job.set_water(edit self, water: Water) {
   @settings.water = water
   @note_change(:heat_pump, from, water)
 }
+
+pub fn Job.toggle_clip(edit self, spot: Spot) { @kit.toggle(spot, @past.size) }
 
 pub fn Job.wait_a_step(edit self) {
   // A verdict depends on these alone, so a trainee gains nothing by when he asks for it.

@@ -2,6 +2,7 @@
 import ./house { House, Water }
 import ./network { Flow, Rate }
 import ./room { Room }
+import ./thermometers { Side }
 
 pub const step_minutes = 5
 
@@ -15,6 +16,13 @@ const wall_minutes = 170.0
 const settling_degrees = 0.05
 
 pub data Reading { air: F64, inlet: F64, outlet: F64, watts: F64 }
+
+pub fn Reading.on(self, side: Side) -> F64 {
+  match side {
+    :inlet => @inlet
+    :outlet => @outlet
+  }
+}
 
 pub fn settled(home: House, flow: Flow, water: Water) -> List<Reading> {
   List.filled_by(home.rooms.size, index => {

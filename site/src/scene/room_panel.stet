@@ -5,6 +5,7 @@ import ../rules/valve
 import ../session
 import ../stepper { Stepper }
 import ../wording { degrees }
+import ./clips { Clips }
 import ./layout
 
 pub view RoomPanel(index: Int, heated: Room, reading: Reading) {
@@ -14,6 +15,8 @@ pub view RoomPanel(index: Int, heated: Room, reading: Reading) {
     class="room light"
     class.cold={is_cold}
     aria-label={heated.name}
+    style.--inlet-x={layout.tail_x(heated, :supply)}
+    style.--outlet-x={layout.tail_x(heated, :back)}
     style.--x={layout.room_x(session.home, index)}
     style.--y={layout.room_y(session.home, index)}
   >
@@ -25,6 +28,7 @@ pub view RoomPanel(index: Int, heated: Room, reading: Reading) {
       </p>
     </div>
     <Valve index={index} name={heated.name}/>
+    <Clips index={index} name={heated.name} reading={reading}/>
   </section>
 }
 
