@@ -29,6 +29,10 @@ pub fn Job.new(take visit: Visit) -> Job {
 
 pub fn Job.minute(self) -> Int { @past.size * step_minutes }
 
+pub fn Job.readings_at(self, step: Int) -> [Reading] {
+  if step == @past.size { @now } else { @past[step] }
+}
+
 pub fn Job.flow(self) -> Flow { @visit.home.flow(@settings.notches) }
 
 pub fn Job.is_settled(self) -> Bool { @now == @settled }
