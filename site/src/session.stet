@@ -12,6 +12,7 @@ const step_time = 40ms
 type Wait = stopped | minutes(Int) | until_settled
 
 pub var current = Job(visits.cottage())
+pub var is_debriefing = false
 var waiting = Wait.stopped
 
 pub live home = @current.visit.home
@@ -38,6 +39,13 @@ pub fn wait_minutes(minutes: Int) {
 }
 
 pub fn wait_until_settled() { @waiting = :until_settled }
+
+pub fn hand_over() {
+  @waiting = :stopped
+  @is_debriefing = true
+}
+
+pub fn close_debrief() { @is_debriefing = false }
 
 task pass_time {
   run while @waiting != :stopped

@@ -17,3 +17,16 @@ pub fn settle(tab: BrowserTab) {
 }
 
 pub fn text(tab: BrowserTab, selector: Str) -> Text { tab.texts(css(selector)).join(" | ") }
+
+// Leaves the cottage's valves at 4, 3, 2 and 8, and its water at 41°, without waiting at all.
+pub fn rush_the_cottage(tab: BrowserTab) {
+  throttle(tab, "Living room", 4)
+  throttle(tab, "Kitchen", 5)
+  throttle(tab, "Bathroom", 6)
+  tab.click("Cooler water")
+}
+
+// One column of a table, counting from 1.
+pub fn column(tab: BrowserTab, table: Str, number: Int) -> Text {
+  text(tab, "{table} tbody tr > :nth-child({number})")
+}

@@ -9,6 +9,7 @@ pub view Toolbar() {
     <WaterDial/>
     <ClockFace/>
     <WaitButtons/>
+    <button class="primary" on.click={session.hand_over()}>"Hand over"</button>
   </div>
 }
 

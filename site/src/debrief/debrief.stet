@@ -1,0 +1,56 @@
+// What the trainee is told when he hands the house over.
+import icons { Icon }
+import widgets/dialog
+import ../rules/job { Job }
+import ../rules/verdict { Outcome, Verdict }
+import ./rooms { RoomTable }
+import ./water { LowestWater }
+
+pub view Debrief(work: Job, on.close) {
+  live judged = work.verdict()
+
+  <dialog.Dialog class="debrief" aria-label="Debrief" on.close={on.close()}>
+    <header class="outcome {@judged.outcome.name}">
+      <Icon
+        name={match @judged.outcome {
+          :balanced => icons.circle_check
+          :running_hot => icons.flame
+          :left_cold => icons.snowflake
+        }}
+      />
+      <div>
+        <h2 tabindex="-1" autofocus>{headline(@judged.outcome)}</h2>
+        <p>{summary(work, @judged)}</p>
+      </div>
+    </header>
+    if not work.is_settled() {
+      <p class="alert warning unsettled">
+        "The house hadn't settled. It's judged on where each room will end up, which may not be what you last saw."
+      </p>
+    }
+    <LowestWater work={work}/>
+    <RoomTable work={work} findings={@judged.findings}/>
+    <footer class="choices">
+      <button on.click={on.close()}>"Back to the valves"</button>
+    </footer>
+  </dialog.Dialog>
+}
+
+table headline(outcome: Outcome) -> Str {
+  :balanced    => "Balanced"
+  :running_hot => "Warm, but running hot"
+  :left_cold   => "Someone will be cold tonight"
+}
+
+fn summary(work: Job, judged: Verdict) -> Text {
+  water =
+    "You left the water at {work.settings.water}°, and the goal was {work.visit.goal()}° or cooler."
+  faults = judged.findings.count(it => it.is_fault())
+  match judged.outcome {
+    :balanced if judged.findings.has(:undersized) =>
+      "Every room that has a big enough radiator settles warm. {water}"
+    :balanced => "Every room settles warm. {water}"
+    :running_hot => water
+    :left_cold => "{faults.with_noun("room")} that could be warm will settle cold. {water}"
+  }
+}

@@ -1,0 +1,73 @@
+import test_tabs { css, open_tab, wait }
+import ../steps { click_times, column, rush_the_cottage, settle, text, throttle }
+
+with test_tabs
+
+test "a house that's handed over untouched has a bedroom short of water" {
+  tab = open_tab("/")
+  tab.click("Hand over")
+  expect text(tab, ".outcome h2") == "Someone will be cold tonight"
+  expect text(tab, ".outcome p")
+    == "1 room that could be warm will settle cold. You left the water at 42°, and the goal was 41° or cooler."
+  expect text(tab, ".figure") == "50°"
+  expect column(tab, ".room-table", 3) == "247 L/h | 178 L/h | 322 L/h | 27 L/h"
+  expect column(tab, ".room-table", 6) == "Warm | Warm | Warm | Short of water"
+  expect tab.count(css(".unsettled")) == 0
+}
+
+test "good settings succeed even while the bedroom is still cold" {
+  tab = open_tab("/")
+  expect text(tab, ".goal strong") == "41° or cooler"
+  rush_the_cottage(tab)
+  expect text(tab, ".cold .air") == "16.8°"
+  tab.click("Hand over")
+  expect text(tab, ".outcome h2") == "Balanced"
+  expect tab.count(css(".unsettled")) == 1
+  expect column(tab, ".room-table", 2) == "4 | 3 | 2 | 8"
+  expect column(tab, ".room-table", 4) == "21.6° | 20.8° | 22.8° | 19.6°"
+  expect column(tab, ".room-table", 5) == "21° | 20° | 22° | 19°"
+  expect text(tab, ".figure") == "40°"
+}
+
+test "the trainee's valves are compared with a novice's and an expert's" {
+  tab = open_tab("/")
+  throttle(tab, "Bathroom", 6)
+  click_times(tab, "Hotter water", 3)
+  tab.click("Hand over")
+  expect text(tab, ".bar") == "50° | 42° | 40°"
+  expect text(tab, ".use") == "33.2 kWh a day | 23.8 kWh a day | 20.8 kWh a day"
+}
+
+test "heating the house up, and turning it down on the way out, fools nobody" {
+  tab = open_tab("/")
+  click_times(tab, "Hotter water", 8)
+  settle(tab)
+  tab.click("Hand over")
+  expect text(tab, ".outcome h2") == "Warm, but running hot"
+
+  tab.click("Back to the valves")
+  click_times(tab, "Cooler water", 9)
+  expect tab.count(css(".cold")) == 0
+  tab.click("Hand over")
+  expect text(tab, ".outcome h2") == "Someone will be cold tonight"
+}
+
+test "a closed valve passes nothing, and no water is hot enough" {
+  tab = open_tab("/")
+  throttle(tab, "Kitchen", 8)
+  tab.click("Hand over")
+  expect text(tab, ".figure, .own .bar") == "None | over 60°"
+  expect text(tab, ".room-table tbody tr:nth-child(2) > *")
+    == "Kitchen | 0 | 0 L/h | 8.5° | 20° | Left shut off"
+}
+
+test "handing over stops the clock, and Escape goes back to the job" {
+  tab = open_tab("/")
+  tab.click("1 hour")
+  wait(130ms)
+  tab.click("Hand over")
+  wait(5s)
+  tab.press("escape")
+  expect tab.count(css(".outcome")) == 0
+  expect text(tab, ".elapsed") == "0 h 15 min"
+}
