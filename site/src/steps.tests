@@ -27,6 +27,6 @@ pub fn rush_the_cottage(tab: BrowserTab) {
 }
 
 // One column of a table, counting from 1.
-pub fn column(tab: BrowserTab, table: Str, number: Int) -> Text {
+pub fn cells(tab: BrowserTab, table: Str, number: Int) -> Text {
   text(tab, "{table} tbody tr > :nth-child({number})")
 }

@@ -4,6 +4,7 @@ import widgets/dialog
 import ../rules/job { Job }
 import ../rules/verdict { Outcome, Verdict }
 import ./rooms { RoomTable }
+import ./timeline { Timeline }
 import ./water { LowestWater }
 
 pub view Debrief(work: Job, on.close) {
@@ -30,6 +31,7 @@ pub view Debrief(work: Job, on.close) {
     }
     <LowestWater work={work}/>
     <RoomTable work={work} findings={@judged.findings}/>
+    <Timeline work={work}/>
     <footer class="choices">
       <button on.click={on.close()}>"Back to the valves"</button>
     </footer>

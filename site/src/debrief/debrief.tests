@@ -1,5 +1,5 @@
 import test_tabs { css, open_tab, wait }
-import ../steps { click_times, column, rush_the_cottage, settle, text, throttle }
+import ../steps { click_times, cells, rush_the_cottage, settle, text, throttle }
 
 with test_tabs
 
@@ -10,8 +10,8 @@ test "a house that's handed over untouched has a bedroom short of water" {
   expect text(tab, ".outcome p")
     == "1 room that could be warm will settle cold. You left the water at 42°, and the goal was 41° or cooler."
   expect text(tab, ".figure") == "50°"
-  expect column(tab, ".room-table", 3) == "247 L/h | 178 L/h | 322 L/h | 27 L/h"
-  expect column(tab, ".room-table", 6) == "Warm | Warm | Warm | Short of water"
+  expect cells(tab, ".room-table", 3) == "247 L/h | 178 L/h | 322 L/h | 27 L/h"
+  expect cells(tab, ".room-table", 6) == "Warm | Warm | Warm | Short of water"
   expect tab.count(css(".unsettled")) == 0
 }
 
@@ -23,9 +23,9 @@ test "good settings succeed even while the bedroom is still cold" {
   tab.click("Hand over")
   expect text(tab, ".outcome h2") == "Balanced"
   expect tab.count(css(".unsettled")) == 1
-  expect column(tab, ".room-table", 2) == "4 | 3 | 2 | 8"
-  expect column(tab, ".room-table", 4) == "21.6° | 20.8° | 22.8° | 19.6°"
-  expect column(tab, ".room-table", 5) == "21° | 20° | 22° | 19°"
+  expect cells(tab, ".room-table", 2) == "4 | 3 | 2 | 8"
+  expect cells(tab, ".room-table", 4) == "21.6° | 20.8° | 22.8° | 19.6°"
+  expect cells(tab, ".room-table", 5) == "21° | 20° | 22° | 19°"
   expect text(tab, ".figure") == "40°"
 }
 

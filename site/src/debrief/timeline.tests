@@ -1,0 +1,43 @@
+import test_tabs { css, open_tab, wait }
+import ../steps { click_times, cells, settle, text, throttle }
+
+with test_tabs
+
+test "only the adjustment that didn't wait for the one before is marked" {
+  tab = open_tab("/")
+  throttle(tab, "Bathroom", 6)
+  tab.click("1 hour")
+  wait(1s)
+  click_times(tab, "Cooler water", 2)
+  click_times(tab, "1 hour", 7)
+  wait(5s)
+  throttle(tab, "Kitchen", 5)
+  tab.click("Hand over")
+
+  expect cells(tab, ".timeline", 1)
+    == "Bathroom valve, 8 → 2 | Water, 42° → 40° | Kitchen valve, 8 → 3"
+  expect cells(tab, ".timeline", 2) == "0 h 00 min | 1 h 00 min | 8 h 00 min"
+  expect cells(tab, ".timeline", 3) == "House had settled | Too early | House had settled"
+  expect text(tab, ".patience").starts_with("You made 1 of 3 before")
+
+  // One hour of the eight is an eighth of the way from 44 to 746.
+  expect tab.count(css(".timeline .flag")) == 3
+  expect tab.attribute(css(".timeline .early circle"), "cx") == "131.8"
+}
+
+test "a trainee who waits each time has no marks" {
+  tab = open_tab("/")
+  throttle(tab, "Bathroom", 6)
+  settle(tab)
+  throttle(tab, "Kitchen", 5)
+  tab.click("Hand over")
+  expect text(tab, ".patience") == "The house had settled before every one of them."
+}
+
+test "a slip that's taken back at once isn't listed" {
+  tab = open_tab("/")
+  tab.click("Hotter water")
+  tab.click("Cooler water")
+  tab.click("Hand over")
+  expect text(tab, ".patience") == "You didn't adjust anything."
+}
