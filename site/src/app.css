@@ -1,6 +1,9 @@
 .app { max-width: 88rem; margin-inline: auto; padding: 0.75rem 1.25rem 2rem }
-.masthead { display: flex; flex-wrap: wrap; align-items: center; gap: 0.5rem 2rem; margin-bottom: 0.75rem }
-h1 { margin: 0; font-size: 1.35rem }
+.masthead { display: flex; flex-wrap: wrap; align-items: center; justify-content: space-between; gap: 0.25rem 2rem }
+h1 { display: flex; align-items: center; gap: 0.5rem; margin: 0; font-size: 1.35rem }
+h1 :global(svg) { color: var(--primary) }
+.medal { color: #2f9e62; font-weight: 700 }
+.star { color: #d99a00 }
 
-.workbench { display: grid; grid-template-columns: minmax(0, 1fr) 19.5rem; align-items: start; gap: 1rem 1.5rem }
+.workbench { display: grid; grid-template-columns: minmax(0, 1fr) 19.5rem; align-items: start; gap: 1rem 1.5rem; margin: 0; padding: 0.25rem 0 0 }
 aside { display: grid; gap: 1rem }

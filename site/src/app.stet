@@ -1,19 +1,43 @@
+import icons { Icon }
+import widgets/dialog
+import widgets/tabs
 import ./charts/logger { Logger }
 import ./debrief/debrief { Debrief }
 import ./job_card { JobCard }
+import ./rules/progress { Address, Award }
 import ./scene/scene { Scene }
 import ./session
 import ./toolbar { Toolbar }
 
 view Page() {
   <div class="app">
-    <header class="masthead"><h1>"Balancing the Radiators"</h1></header>
-    <main class="workbench">
-      <div class="site"><Toolbar/><Scene/></div>
-      <aside><JobCard/><Logger/></aside>
+    <header class="masthead">
+      <h1><Icon name={icons.heater}/>"Balancing the Radiators"</h1>
+      <tabs.Tabs
+        id="houses"
+        aria-label="Houses"
+        items={Address.all}
+        selected={session.address}
+        on.select={session.go_to(value)}
+      >
+        view label(place) { {place.title} <Medal award={session.award_at(place)}/> }
+      </tabs.Tabs>
+    </header>
+    <main>
+      <tabs.Panel id="houses" class="workbench">
+        <div class="site"><Toolbar/><Scene/></div>
+        <aside><JobCard/><Logger/></aside>
+      </tabs.Panel>
     </main>
-    if session.is_debriefing {
-      <Debrief work={session.current} on.close={session.close_debrief()}/>
-    }
+    if session.is_debriefing { <Debrief work={session.current}/> }
+    <dialog.ConfirmDialog/>
   </div>
+}
+
+view Medal(award: Award) {
+  match award {
+    :unearned => {}
+    :balanced => <span class="medal" role="img" aria-label="Balanced">"✓"</span>
+    :flawless => <span class="medal star" role="img" aria-label="Balanced with patience">"★"</span>
+  }
 }

@@ -1,6 +1,7 @@
 // The figures that the page tests expect were worked out by a separate program, which relaxes the
 // pressure round each circuit and cuts each radiator into slices.
-import test_tabs { css, open_tab }
+import test_tabs { css, open_tab, wait }
+import ./steps { cells, click_times, clip, rush_the_cottage, settle, text, throttle, visit_house }
 
 with test_tabs
 
@@ -10,4 +11,118 @@ test "the page opens on a cottage with one cold bedroom" {
   expect tab.texts(css(".room .air")) == ["22.8°", "22.1°", "24.6°", "16.8°"]
   expect tab.texts(css(".room .target"))
     == ["Needs 21° ✓", "Needs 20° ✓", "Needs 22° ✓", "Cold, needs 19°"]
+}
+
+test "a job that's half done survives a reload, and a visit to another house" {
+  tab = open_tab("/")
+  clip(tab, "Bedroom return")
+  rush_the_cottage(tab)
+  tab.click("15 min")
+  wait(1s)
+  before = tab.screen()
+
+  tab.reload()
+  expect tab.screen() == before
+  visit_house(tab, 3)
+  expect tab.count(css(".room")) == 8 and text(tab, ".elapsed") == "0 h 00 min"
+  visit_house(tab, 1)
+  expect tab.screen() == before
+}
+
+test "a wait doesn't follow the trainee to another house" {
+  tab = open_tab("/")
+  tab.click("1 hour")
+  wait(130ms)
+  visit_house(tab, 2)
+  wait(5s)
+  expect text(tab, ".elapsed") == "0 h 00 min"
+}
+
+test "starting over asks first, and keeps the award" {
+  tab = open_tab("/")
+  expect tab.is_disabled("Start over")
+  rush_the_cottage(tab)
+  tab.click("Hand over")
+  tab.click("Back to the valves")
+  tab.click("Start over")
+  tab.press("escape")
+  expect text(tab, ".water") == "41°"
+
+  tab.click("Start over")
+  tab.click("Discard")
+  expect text(tab, ".water, .notch") == "42° | Valve 8 | Valve 8 | Valve 8 | Valve 8"
+  tab.click("Hand over")
+  expect not tab.is_visible("Next house")
+  tab.click("Back to the valves")
+  expect text(tab, ".medal") == "✓"
+}
+
+test "a patient trainee earns a star, and is sent to the next house" {
+  tab = open_tab("/")
+  for (name, notches) in [("Bathroom", 6), ("Living room", 3)] {
+    throttle(tab, name, notches)
+    settle(tab)
+  }
+
+  tab.click("Cooler water")
+  tab.click("Hand over")
+  tab.click("Next house")
+  expect text(tab, ".medal") == "★"
+  expect text(tab, "[aria-selected=true]") == "14 Alder Road"
+}
+
+test "a cold house earns nothing" {
+  tab = open_tab("/")
+  tab.click("Hand over")
+  tab.click("Back to the valves")
+  expect text(tab, ".medal") == ""
+}
+
+test "the bakery is balanced although its loft is cold, and the radiator gets the blame" {
+  tab = open_tab("/")
+  visit_house(tab, 3)
+  for name in ["Kitchen", "Bedroom", "Loft"] { throttle(tab, name, 4) }
+  for name in ["Bathroom", "Study"] { throttle(tab, name, 5) }
+  throttle(tab, "Dining room", 3)
+  click_times(tab, "Cooler water", 4)
+  tab.click("Hand over")
+  expect text(tab, ".outcome h2") == "Balanced"
+  expect cells(tab, ".room-table", 6) == "Warm | ".repeat(7) + "Radiator too small, not your fault"
+
+  // By hand, 1700 W × (26 / 50)^1.3 is 727 W.
+  expect text(tab, ".sizing").starts_with("The loft loses 780 W, and its radiator gives 727 W")
+}
+
+test "two tabs work on the same job" {
+  (first, second) = (open_tab("/"), open_tab("/"))
+  throttle(first, "Kitchen", 2)
+  first.click("1 hour")
+  wait(130ms)
+  throttle(second, "Kitchen", 1)
+  wait(5s)
+  expect text(first, ".elapsed, .notch") == "0 h 15 min | Valve 8 | Valve 5 | Valve 8 | Valve 8"
+  expect first.screen() == second.screen()
+}
+
+test "the page works when nothing can be saved" {
+  tab = open_tab("/")
+  tab.set_storage_full(true)
+  throttle(tab, "Kitchen", 2)
+  visit_house(tab, 2)
+  expect tab.count(css(".room")) == 6
+  visit_house(tab, 1)
+  expect text(tab, ".notch") == "Valve 8 | Valve 6 | Valve 8 | Valve 8"
+}
+
+test "saved text can't put a valve between notches or past its end, or in a missing room" {
+  (turn, notch) = each(("0,3", 3), ("0,2.5", 8), ("0,9", 8), ("4,3", 8))
+  tab = open_tab("/")
+  tab.store(:local, "progress", `{"records":[["cottage",{"moves":[{"turn":[` + turn + `]}]}]]}`)
+  tab.reload()
+  expect text(tab, ".notch") == "Valve {notch} | Valve 8 | Valve 8 | Valve 8"
+}
+
+test "random clicks break nothing" {
+  set_time_limit(2m)
+  open_tab("/").run_random_steps(150)
 }

@@ -1,4 +1,5 @@
 // What the customer wants, and what counts as done.
+import widgets/dialog
 import ./session
 
 pub view JobCard() {
@@ -8,7 +9,20 @@ pub view JobCard() {
     <p class="complaint">"“{visit.complaint}”"</p>
     <p class="goal">
       "Get every room warm with the water at " <strong>"{visit.goal()}° or cooler"</strong>
-      ". Change one thing at a time, and let it settle."
+      ". For a star, let each change settle before you make the next."
     </p>
+    <div class="row">
+      <button
+        class="small"
+        disabled={not session.has_begun}
+        on.click={if await may_discard() { session.start_over() }}
+      >
+        "Start over"
+      </button>
+    </div>
   </section>
+}
+
+fn may_discard() -> Bool {
+  await dialog.confirm("Discard your work on this house?", accept: "Discard", is_destructive: true)
 }

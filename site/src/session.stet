@@ -1,38 +1,45 @@
 // The page's state, and all that can change it.
+import storage
+import ./rules/diary { Move }
 import ./rules/house { Water }
-import ./rules/job { Job }
+import ./rules/progress { Address, Award, Progress }
 import ./rules/temperatures { step_minutes }
 import ./rules/thermometers { Spot }
 import ./rules/valve { Notch }
-import ./rules/visits
 
 // The real time that one step of pretend time takes.
 const step_time = 40ms
 
 type Wait = stopped | minutes(Int) | until_settled
 
-pub var current = Job(visits.cottage())
+live saved = storage.slot("progress", Progress {}, on.outside_change: resume())
+
+pub var current = @saved.value.job()
 pub var is_debriefing = false
 var waiting = Wait.stopped
 
+pub live address = @saved.value.address
+pub live has_begun = not @saved.value.record_at(@address).moves.is_empty()
 pub live home = @current.visit.home
 pub live settings = @current.settings
 pub live flow = @home.flow(@settings.notches)
+
+pub fn award_at(place: Address) -> Award { @saved.value.record_at(place).award }
 
 // Touching a control stops the clock, so that a few quick clicks count as one adjustment.
 pub fn turn_valve(room: Int, notches: Int) {
   notch = Notch.of(@settings.notches[room] + notches) else return
   @waiting = :stopped
-  @current.turn_valve(room, notch)
+  make(:turn(room, notch))
 }
 
 pub fn turn_water(degrees: Int) {
   water = Water.of(@settings.water + degrees) else return
   @waiting = :stopped
-  @current.set_water(water)
+  make(:set_water(water))
 }
 
-pub fn toggle_clip(spot: Spot) { @current.toggle_clip(spot) }
+pub fn toggle_clip(spot: Spot) { make(:clip(spot)) }
 
 pub fn wait_minutes(minutes: Int) {
   @waiting = :minutes(if @waiting is :minutes(left) { left + minutes } else { minutes })
@@ -41,18 +48,41 @@ pub fn wait_minutes(minutes: Int) {
 pub fn wait_until_settled() { @waiting = :until_settled }
 
 pub fn hand_over() {
+  award = progress.award_for(@current)
+  @saved.change(it => it.earn(award))
   @waiting = :stopped
   @is_debriefing = true
 }
 
 pub fn close_debrief() { @is_debriefing = false }
 
+pub fn go_to(place: Address) {
+  @saved.change(it => it.address = place)
+  resume()
+}
+
+pub fn start_over() {
+  @saved.change(it => it.start_over())
+  resume()
+}
+
+fn make(move: Move) {
+  diary.perform(edit @current, move)
+  @saved.change(it => it.note(move))
+}
+
+fn resume() {
+  @current = @saved.value.job()
+  @waiting = :stopped
+  @is_debriefing = false
+}
+
 task pass_time {
   run while @waiting != :stopped
 
   loop {
     await sleep(step_time)
-    @current.wait_a_step()
+    make(:wait(1))
     @waiting = match @waiting {
       :minutes(left) if left > step_minutes => :minutes(left - step_minutes)
       :until_settled if not @current.is_settled() => :until_settled

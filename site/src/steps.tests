@@ -5,6 +5,10 @@ pub fn click_times(tab: BrowserTab, label: Str, times: Int) {
   for _ in 0..times { tab.click(label) }
 }
 
+pub fn visit_house(tab: BrowserTab, number: Int) {
+  tab.click(css("[role=tab]:nth-child({number})"))
+}
+
 pub fn throttle(tab: BrowserTab, room: Str, notches: Int) {
   click_times(tab, "Close the {room} valve a notch", notches)
 }

@@ -2,15 +2,17 @@
 import icons { Icon }
 import widgets/dialog
 import ../rules/job { Job }
+import ../rules/progress { Address }
 import ../rules/verdict { Outcome, Verdict }
+import ../session
 import ./rooms { RoomTable }
 import ./timeline { Timeline }
 import ./water { LowestWater }
 
-pub view Debrief(work: Job, on.close) {
+pub view Debrief(work: Job) {
   live judged = work.verdict()
 
-  <dialog.Dialog class="debrief" aria-label="Debrief" on.close={on.close()}>
+  <dialog.Dialog class="debrief" aria-label="Debrief" on.close={session.close_debrief()}>
     <header class="outcome {@judged.outcome.name}">
       <Icon
         name={match @judged.outcome {
@@ -33,9 +35,16 @@ pub view Debrief(work: Job, on.close) {
     <RoomTable work={work} findings={@judged.findings}/>
     <Timeline work={work}/>
     <footer class="choices">
-      <button on.click={on.close()}>"Back to the valves"</button>
+      <button on.click={session.close_debrief()}>"Back to the valves"</button>
+      if @judged.outcome == :balanced { <NextHouse/> }
     </footer>
   </dialog.Dialog>
+}
+
+view NextHouse() {
+  if Address.all.get(Int(session.address) + 1) is some(next) {
+    <button class="primary" on.click={session.go_to(next)}>"Next house"</button>
+  }
 }
 
 table headline(outcome: Outcome) -> Str {
@@ -53,6 +62,6 @@ fn summary(work: Job, judged: Verdict) -> Text {
       "Every room that has a big enough radiator settles warm. {water}"
     :balanced => "Every room settles warm. {water}"
     :running_hot => water
-    :left_cold => "{faults.with_noun("room")} that could be warm will settle cold. {water}"
+    :left_cold => "{faults.with_noun("room")} will settle needlessly cold. {water}"
   }
 }

@@ -8,7 +8,7 @@ test "a house that's handed over untouched has a bedroom short of water" {
   tab.click("Hand over")
   expect text(tab, ".outcome h2") == "Someone will be cold tonight"
   expect text(tab, ".outcome p")
-    == "1 room that could be warm will settle cold. You left the water at 42°, and the goal was 41° or cooler."
+    == "1 room will settle needlessly cold. You left the water at 42°, and the goal was 41° or cooler."
   expect text(tab, ".figure") == "50°"
   expect cells(tab, ".room-table", 3) == "247 L/h | 178 L/h | 322 L/h | 27 L/h"
   expect cells(tab, ".room-table", 6) == "Warm | Warm | Warm | Short of water"

@@ -6,11 +6,11 @@ import ./room { Room }
 // The trainee may be this many degrees above the best that's possible.
 const leeway = 1
 
-pub data Visit { title: Text, complaint: Text, home: House, as_found: Settings, best: Settings }
+pub data Visit { complaint: Text, home: House, as_found: Settings, best: Settings }
 
-pub fn Visit.new(title: Str, complaint: Str, take home: House, take as_found: Settings) -> Visit {
+pub fn Visit.new(complaint: Str, take home: House, take as_found: Settings) -> Visit {
   best = best_settings(home) else panic("every house can be warmed")
-  Visit { title, complaint, home, as_found, best }
+  Visit { complaint, home, as_found, best }
 }
 
 // The hottest water that counts as a success.
@@ -24,7 +24,6 @@ pub fn cottage() -> Visit {
     Room { name: "Bedroom", kind: :bedroom, heat_loss: 760, catalog_watts: 3500 }.on_microbore(16),
   ]
   Visit(
-    "Wren Cottage",
     "The bedroom never gets warm. Can't you just turn the heat pump up?",
     House { rooms, rooms_per_floor: 2 },
     Settings { notches: [8, 8, 8, 8], water: 42 },
@@ -41,8 +40,8 @@ pub fn semi() -> Visit {
     Room { name: "Bedroom", kind: :bedroom, heat_loss: 720, catalog_watts: 3500 }.on_microbore(10),
   ]
   Visit(
-    "14 Alder Road",
-    "Your colleague fiddled with everything and turned it right up. We're roasting, except in the study, and the bills are awful.",
+    "Your colleague fiddled with everything and turned it right up. "
+      + "We're roasting, except in the study, and the bills are awful.",
     House { rooms, rooms_per_floor: 3 },
     Settings { notches: [8, 7, 1, 8, 0, 8], water: 54 },
   )
@@ -60,7 +59,6 @@ pub fn townhouse() -> Visit {
     Room { name: "Loft", kind: :bedroom, heat_loss: 780, catalog_watts: 1700 },
   ]
   Visit(
-    "The Old Bakery",
     "Two of the bedrooms have been cold ever since we converted the loft.",
     House { rooms, rooms_per_floor: 3 },
     Settings { notches: [8, 8, 8, 8, 8, 8, 8, 8], water: 44 },

@@ -1,0 +1,41 @@
+// A job is saved as the list of what the trainee did, and is rebuilt by doing it all again.
+import json { Json }
+import ./house { Water }
+import ./job { Job }
+import ./thermometers { Spot }
+import ./valve { Notch }
+import ./visits { Visit }
+
+// A longer wait is written as several, so that one damaged number can't hang the page.
+const longest_wait = 500
+
+pub type Steps = Int where 1 <= it <= longest_wait
+
+pub type Move = turn(room: Size, notch: Notch) | set_water(Water) | clip(Spot) | wait(Steps)
+pub Move is Json
+
+pub fn perform(edit work: Job, move: Move) {
+  // Saved text can be edited by hand, and so may name a room that isn't there.
+  room_count = work.visit.home.rooms.size
+  match move {
+    :turn(room, notch) => if room < room_count { work.turn_valve(room, notch) }
+    :set_water(water) => work.set_water(water)
+    :clip(spot) => if spot.room < room_count { work.toggle_clip(spot) }
+    :wait(steps) => for _ in 0..steps { work.wait_a_step() }
+  }
+}
+
+pub fn write(edit moves: List<Move>, move: Move) {
+  if move is :wait(more) and moves.last() is some(:wait(steps)) and steps + more <= longest_wait {
+    moves[moves.size - 1] = :wait(steps + more)
+  } else {
+    moves.push(move)
+  }
+}
+
+pub fn replay(take visit: Visit, moves: [Move]) -> Job {
+  var work = Job(visit)
+  for move in moves { perform(edit work, move) }
+
+  work
+}

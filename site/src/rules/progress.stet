@@ -1,0 +1,48 @@
+// What's kept in the browser: the work at each house, and what it has earned.
+import json { Json }
+import ./diary { Move }
+import ./job { Job }
+import ./visits { Visit }
+
+pub table Address | title: Str {
+  cottage         | "Wren Cottage"
+  semi            | "14 Alder Road"
+  townhouse       | "The Old Bakery"
+}
+
+// A flawless job is a balanced one with no adjustment made too early.
+pub type Award = unearned | balanced | flawless
+
+pub data Record { moves: List<Move> = [], award: Award = :unearned }
+
+pub data Progress { address: Address = :cottage, records: Map<Address, Record> = Map() }
+pub Progress is Json
+
+pub fn Progress.job(self) -> Job { diary.replay(@visit(), @record_at(@address).moves) }
+
+pub fn Progress.record_at(self, address: Address) -> Record { @records.get(address) else Record {} }
+
+pub fn Progress.note(edit self, move: Move) { diary.write(edit @here().moves, move) }
+
+pub fn Progress.start_over(edit self) { @here().moves.clear() }
+
+// A worse try never takes an award away.
+pub fn Progress.earn(edit self, award: Award) {
+  edit record = @here()
+  if Int(award) > Int(record.award) { record.award = award }
+}
+
+pub fn award_for(work: Job) -> Award {
+  if work.verdict().outcome != :balanced { return :unearned }
+  if work.adjustments.any(it => it.was_early) { :balanced } else { :flawless }
+}
+
+fn Progress.here(edit self) -> edit Record { @records.get_or_insert(@address, Record {}) }
+
+fn Progress.visit(self) -> Visit {
+  match @address {
+    :cottage => visits.cottage()
+    :semi => visits.semi()
+    :townhouse => visits.townhouse()
+  }
+}
