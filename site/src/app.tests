@@ -93,6 +93,22 @@ test "the bakery is balanced although its loft is cold, and the radiator gets th
   expect text(tab, ".sizing").starts_with("The loft loses 780 W, and its radiator gives 727 W")
 }
 
+test "a call-out stays the same house until a new one is asked for" {
+  tab = open_tab("/")
+  visit_house(tab, 4)
+  first = text(tab, ".climate")
+  tab.click("New house")
+  second = text(tab, ".climate")
+  expect second != first
+
+  clip(tab, "Kitchen flow")
+  tab.reload()
+  expect text(tab, ".climate") == second and tab.count(css(".reading")) == 1
+  tab.click("New house")
+  tab.click("Discard")
+  expect text(tab, ".climate") != second and tab.count(css(".reading")) == 0
+}
+
 test "two tabs work on the same job" {
   (first, second) = (open_tab("/"), open_tab("/"))
   throttle(first, "Kitchen", 2)

@@ -19,10 +19,16 @@ pub view JobCard() {
       >
         "Start over"
       </button>
+      if session.address == :call_out {
+        <button class="small" on.click={if await may_discard() { session.take_next_call_out() }}>
+          "New house"
+        </button>
+      }
     </div>
   </section>
 }
 
 fn may_discard() -> Bool {
+  if not session.has_begun { return true }
   await dialog.confirm("Discard your work on this house?", accept: "Discard", is_destructive: true)
 }

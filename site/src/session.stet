@@ -66,6 +66,11 @@ pub fn start_over() {
   resume()
 }
 
+pub fn take_next_call_out() {
+  @saved.change(it => it.take_next_call_out())
+  resume()
+}
+
 fn make(move: Move) {
   diary.perform(edit @current, move)
   @saved.change(it => it.note(move))

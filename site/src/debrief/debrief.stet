@@ -44,6 +44,8 @@ pub view Debrief(work: Job) {
 view NextHouse() {
   if Address.all.get(Int(session.address) + 1) is some(next) {
     <button class="primary" on.click={session.go_to(next)}>"Next house"</button>
+  } else {
+    <button class="primary" on.click={session.take_next_call_out()}>"Next house"</button>
   }
 }
 

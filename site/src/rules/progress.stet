@@ -1,5 +1,6 @@
 // What's kept in the browser: the work at each house, and what it has earned.
 import json { Json }
+import ./call_out
 import ./diary { Move }
 import ./job { Job }
 import ./visits { Visit }
@@ -8,6 +9,7 @@ pub table Address | title: Str {
   cottage         | "Wren Cottage"
   semi            | "14 Alder Road"
   townhouse       | "The Old Bakery"
+  call_out        | "Call-out"
 }
 
 // A flawless job is a balanced one with no adjustment made too early.
@@ -15,7 +17,12 @@ pub type Award = unearned | balanced | flawless
 
 pub data Record { moves: List<Move> = [], award: Award = :unearned }
 
-pub data Progress { address: Address = :cottage, records: Map<Address, Record> = Map() }
+pub data Progress {
+  address: Address = :cottage,
+  call_out_number: call_out.Number = 1,
+  records: Map<Address, Record> = Map(),
+}
+
 pub Progress is Json
 
 pub fn Progress.job(self) -> Job { diary.replay(@visit(), @record_at(@address).moves) }
@@ -25,6 +32,12 @@ pub fn Progress.record_at(self, address: Address) -> Record { @records.get(addre
 pub fn Progress.note(edit self, move: Move) { diary.write(edit @here().moves, move) }
 
 pub fn Progress.start_over(edit self) { @here().moves.clear() }
+
+pub fn Progress.take_next_call_out(edit self) {
+  @address = :call_out
+  @call_out_number = @call_out_number % call_out.last_number + 1
+  @records[:call_out] = Record {}
+}
 
 // A worse try never takes an award away.
 pub fn Progress.earn(edit self, award: Award) {
@@ -44,5 +57,6 @@ fn Progress.visit(self) -> Visit {
     :cottage => visits.cottage()
     :semi => visits.semi()
     :townhouse => visits.townhouse()
+    :call_out => call_out.visit(@call_out_number)
   }
 }

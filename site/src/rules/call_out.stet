@@ -1,0 +1,77 @@
+// Makes up a house from a number. The same number always gives the same house.
+import random
+import ./best { best_settings }
+import ./house { House, Settings }
+import ./room { Kind, Room, design_water }
+import ./valve { Notch }
+import ./visits { Visit }
+
+pub const last_number = 9999
+
+pub type Number = Int where 1 <= it <= last_number
+
+// A house is only worth a visit if balancing it saves this many degrees.
+const least_saving = 6
+
+// Each room's name, its kind, and a typical heat loss.
+const downstairs: List<(Text, Kind, Int)> = [
+  ("Kitchen", :kitchen, 560), ("Dining room", :dining, 600), ("Living room", :living, 1000),
+]
+
+const upstairs: List<(Text, Kind, Int)> = [
+  ("Bathroom", :bathroom, 340), ("Bedroom", :bedroom, 620), ("Nursery", :bedroom, 420),
+  ("Study", :study, 420), ("Guest room", :bedroom, 500), ("Playroom", :living, 560),
+]
+
+pub fn visit(number: Number) -> Visit {
+  var dice = random.new(u64(number))
+  loop {
+    if worth_a_visit(invent_house(edit dice)) is some(found) { return found }
+  }
+}
+
+fn worth_a_visit(take home: House) -> Visit? {
+  best = try best_settings(home)
+  if best.water >= design_water { return none }
+
+  notches = List.filled(home.rooms.size, Notch(valve.wide_open))
+  as_found = Settings { notches, water: best.water + 3 }
+  flow = home.flow(notches)
+  if (try home.lowest_water(flow)) < best.water + least_saving { return none }
+
+  for index, cold in home.rooms {
+    if not home.is_short(index, flow, as_found.water) { continue }
+    complaint = "We have to wear coats in the {cold.name.lower_ascii()}. Is the heat pump broken?"
+    return Visit { complaint, home, as_found, best }
+  }
+
+  none
+}
+
+fn invent_house(edit dice: random.Rng) -> House {
+  var lower = copy downstairs
+  var upper: List<(Text, Kind, Int)> = upstairs[..2 + dice.below(upstairs.size - 1)]
+  dice.shuffle(edit lower)
+  dice.shuffle(edit upper)
+
+  var rooms = List<Room>()
+  for (name, kind, usual_loss) in lower + upper {
+    heat_loss = usual_loss * (80 + dice.below(41)) / 1000 * 10
+    rooms.push(sized(Room { name, kind, heat_loss, catalog_watts: 1000 }, 170 + dice.below(35)))
+  }
+
+  remote = lower.size + dice.below(upper.size)
+  rooms[remote] = rooms[remote].on_microbore(4 + dice.below(12))
+  if dice.below(3) == 0 {
+    skimped = dice.below(rooms.size)
+    rooms[skimped] = sized(rooms[skimped], 80 + dice.below(15))
+  }
+
+  House { rooms, rooms_per_floor: downstairs.size }
+}
+
+// Gives a room a radiator that covers this percentage of its loss at the design temperature.
+fn sized(heated: Room, percent: Int) -> Room {
+  wanted_watts = heated.heat_loss * percent / 100
+  Room { ..heated, catalog_watts: heated.catalog_watts * wanted_watts / heated.most_watts() }
+}
