@@ -3,6 +3,7 @@ import widgets/dialog
 import widgets/tabs
 import ./charts/logger { Logger }
 import ./debrief/debrief { Debrief }
+import ./foreman { Foreman }
 import ./job_card { JobCard }
 import ./rules/progress { Address, Award }
 import ./scene/scene { Scene }
@@ -25,7 +26,9 @@ view Page() {
     </header>
     <main>
       <tabs.Panel id="houses" class="workbench">
-        <div class="site"><Toolbar/><Scene/></div>
+        <div class="site">
+          <Toolbar/><Scene/><Foreman key={session.address} starts_on={session.address == :cottage}/>
+        </div>
         <aside><JobCard/><Logger/></aside>
       </tabs.Panel>
     </main>

@@ -1,0 +1,45 @@
+// What an old hand would do next.
+import ./job { Job }
+import ./thermometers { Side, Spot }
+
+pub type Advice =
+  | measure(room: Int)
+  | wait
+  | open(room: Int)
+  | throttle(room: Int)
+  | cool_water
+  | heat_water
+  | hand_over
+
+// Every turn of a valve that this suggests is toward the best settings, so it can't go in circles.
+pub fn next_step(work: Job) -> Advice {
+  if not work.is_settled() { return :wait }
+
+  judged = work.verdict()
+  if judged.outcome == :balanced { return :hand_over }
+  cold = judged.findings.find_where(it => it.is_fault()) else return :cool_water
+  if work.adjustments.is_empty() and not is_measured(work, cold) { return :measure(cold) }
+  if judged.findings.has(:water_too_cool) { return :heat_water }
+
+  for index, finding in judged.findings {
+    if finding.is_fault() and spare_notches(work, index) < 0 { return :open(index) }
+  }
+
+  :throttle(greediest(work) else panic("a starved room's water must be going somewhere"))
+}
+
+fn is_measured(work: Job, room: Int) -> Bool {
+  Side.all.all(side => work.kit.is_on(Spot { room, side }))
+}
+
+fn spare_notches(work: Job, room: Int) -> Int {
+  work.settings.notches[room] - work.visit.best.notches[room]
+}
+
+// Of the rooms whose valves could be narrower, the one that takes the most water for its needs.
+fn greediest(work: Job) -> Int? {
+  (rooms, flow) = (work.visit.home.rooms, work.flow())
+  candidates =
+    List.filled_by(rooms.size, index => index).filter(index => spare_notches(work, index) > 0)
+  candidates.max_by(index => flow.through(index) / rooms[index].heat_loss)
+}

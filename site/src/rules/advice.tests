@@ -1,0 +1,36 @@
+import ./call_out
+import ./house { Water }
+import ./progress { Address, Progress }
+import ./valve { Notch }
+
+fn follow(edit work: Job, step: Advice) {
+  match step {
+    :measure(room) => for side in Side.all { work.toggle_clip(Spot { room, side }) }
+    :wait => work.wait_a_step()
+    :open(room) => work.turn_valve(room, work.settings.notches[room] + 1)
+    :throttle(room) => work.turn_valve(room, work.settings.notches[room] - 1)
+    :cool_water => work.set_water(work.settings.water - 1)
+    :heat_water => work.set_water(work.settings.water + 1)
+    :hand_over => {}
+  }
+}
+
+test "following the advice earns a star, from any settings in any house" (
+  address: Address,
+  number: call_out.Number,
+  notches: [Notch; 9],
+  water: Water,
+) {
+  set_time_limit(5m)
+  var visit = Progress { address, call_out_number: number }.job().visit
+  visit.as_found = house.Settings { notches: notches[..visit.home.rooms.size], water }
+
+  var work = Job(visit)
+  for _ in 0..20_000 {
+    step = next_step(work)
+    if step == :hand_over { break }
+    follow(edit work, step)
+  }
+
+  expect progress.award_for(work) == :flawless
+}
