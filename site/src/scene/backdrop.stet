@@ -21,7 +21,7 @@ pub view Backdrop(home: House) {
       r={1.0 + F64(flake % 3) * 0.5}
     />
   }
-  <path class="moon" d="M{width - 70} 22 a22 22 0 1 0 22 30 a19 19 0 0 1 -22 -30"/>
+  <path class="moon" d="M58 56 a22 22 0 1 0 22 30 a19 19 0 0 1 -22 -30"/>
   <text class="weather" x="20" y="34">"{room.outdoors.to_fixed(0)}° outside"</text>
   <Fir x={40} ground={ground}/>
   <Fir x={floor_right(home, 0) + 100} ground={ground}/>

@@ -75,6 +75,16 @@ pub fn path(home: House, route: Route, line: Line) -> Text {
   }
 }
 
+// A tail is too short to carry its label, so that goes on its radiator.
+pub fn label_point(home: House, route: Route) -> (Int, Int) {
+  match route {
+    :riser(0) => (shaft_left - 28, floor_y(home, 0) + gap_height / 2)
+    :riser(floor) => ((shaft_left + rooms_left) / 2, floor_y(home, floor - 1) - room_height / 2)
+    :main(index) => (room_x(home, index) + 36, room_y(home, index) + room_height + gap_height / 2)
+    :tail(index) => (room_x(home, index) + radiator_center, room_y(home, index) + radiator_top + 25)
+  }
+}
+
 fn pipe_y(home: House, floor: Int, line: Line) -> Int { floor_y(home, floor) + line.depth }
 
 fn tee_x(home: House, index: Int, line: Line) -> Int {

@@ -1,12 +1,16 @@
 // The cutaway house. It's a picture with a panel of controls laid over each room.
+import ../rules/network { shown_tolerance_liters }
 import ../session
 import ./backdrop { Backdrop }
+import ./flow_labels { FlowLabels }
 import ./interior { Radiator, Walls }
 import ./layout { room_x, room_y }
 import ./pipework { HeatPump, Pipework }
 import ./room_panel { RoomPanel }
 
 pub view Scene() {
+  var shows_flow = false
+
   home = session.home
 
   <div class="scene" style.--picture-width={layout.width(home)}>
@@ -32,7 +36,16 @@ pub view Scene() {
           />
         </g>
       }
+      if @shows_flow { <FlowLabels home={home} flow={session.flow}/> }
     </svg>
+    <label class="flow-switch">
+      <input type="checkbox" role="switch" checked={edit @shows_flow}/>"Show flows"
+    </label>
+    if @shows_flow {
+      <p class="flow-note muted">
+        "Flows are in liters an hour. At every junction, what goes in comes out, to within {shown_tolerance_liters} L/h of rounding."
+      </p>
+    }
     for index, room in home.rooms key index {
       <RoomPanel index={index} heated={room} reading={session.current.now[index]}/>
     }

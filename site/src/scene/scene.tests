@@ -1,0 +1,25 @@
+import test_tabs { css, open_tab }
+import ../steps { text, throttle }
+
+with test_tabs
+
+test "the flows on show add up at each junction, and follow the valves at once" {
+  tab = open_tab("/")
+  expect text(tab, ".flow-label") == ""
+  tab.click("Show flows")
+
+  // For each floor there's its riser, and then each room's main and radiator.
+  expect text(tab, ".flow-label") == "775 | 425 | 247 | 178 | 178 | 350 | 350 | 322 | 27 | 27"
+  expect text(tab, ".flow-note").contains("within 1 L/h")
+  throttle(tab, "Bathroom", 6)
+  expect text(tab, ".flow-label") == "662 | 562 | 327 | 236 | 236 | 100 | 100 | 47 | 53 | 53"
+
+  // The bathroom's corner is at (200, 104).
+  expect tab.attribute(css(".flow-label", text: "47"), "transform") == "translate(374 201)"
+}
+
+test "only the cold bedroom, upstairs on the right, is painted blue" {
+  tab = open_tab("/")
+  expect tab.count(css(".glow")) == 3
+  expect tab.count(css(`g[transform="translate(480 104)"] > .chill`)) == 1
+}
