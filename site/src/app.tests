@@ -93,6 +93,16 @@ test "the bakery is balanced although its loft is cold, and the radiator gets th
   expect text(tab, ".sizing").starts_with("The loft loses 780 W, and its radiator gives 727 W")
 }
 
+test "the survey shows that the loft's radiator can't cover its loss" {
+  tab = open_tab("/")
+  visit_house(tab, 3)
+  tab.click("Survey")
+  expect text(tab, ".survey tbody tr:nth-child(8) > *")
+    == "Loft | 780 W | 727 W | 2 m of standard pipe"
+  tab.click("Close")
+  expect tab.count(css(".survey")) == 0
+}
+
 test "a call-out stays the same house until a new one is asked for" {
   tab = open_tab("/")
   visit_house(tab, 4)

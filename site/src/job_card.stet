@@ -1,17 +1,22 @@
 // What the customer wants, and what counts as done.
 import widgets/dialog
 import ./session
+import ./survey { Survey }
 
 pub view JobCard() {
+  var shows_survey = false
+
   visit = session.current.visit
 
   <section class="job-card">
     <p class="complaint">"“{visit.complaint}”"</p>
     <p class="goal">
-      "Get every room warm with the water at " <strong>"{visit.goal()}° or cooler"</strong>
+      "Warm every room whose radiator is big enough, with water at "
+      <strong>"{visit.goal()}° or cooler"</strong>
       ". For a star, let each change settle before you make the next."
     </p>
     <div class="row">
+      <button class="small" on.click={@shows_survey = true}>"Survey"</button>
       <button
         class="small"
         disabled={not session.has_begun}
@@ -26,6 +31,9 @@ pub view JobCard() {
       }
     </div>
   </section>
+  if @shows_survey {
+    <Survey rooms={visit.home.rooms} on.close={@shows_survey = false}/>
+  }
 }
 
 fn may_discard() -> Bool {
