@@ -23,8 +23,9 @@ fn tip(work: Job) -> Text {
       + "a thermometer to each of its pipes."
     :wait => "Once you've set it, let time pass. The pipes answer in minutes, but rooms take hours."
     :open(room) => "The {names[room]} valve is too tight. Open it a little."
-    :throttle(room) => "The {names[room]} is taking more than its share, so compare its drop. "
-      + "Close that valve a little, and the water will go to the others."
+    :throttle(room, notch) =>
+      "The {names[room]} is taking more than its share, so compare its drop. "
+        + "Try that valve at {notch}, and the water will go to the others."
     :cool_water => "No room is short of water. Turn the heat pump down, and see which cools first."
     :heat_water => "That water is too cool to warm the whole house. Turn it up a little."
     :hand_over => if work.verdict().findings.find(:undersized) is some(room) {

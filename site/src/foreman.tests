@@ -9,6 +9,7 @@ test "the foreman walks a newcomer through the cottage" {
   clip(tab, "Bedroom flow")
   clip(tab, "Bedroom return")
   expect text(tab, ".tip").starts_with("The bathroom is taking more")
+  expect text(tab, ".tip").contains("Try that valve at 4,")
   throttle(tab, "Bathroom", 6)
   expect text(tab, ".tip").contains("let time pass")
   settle(tab)

@@ -1,12 +1,12 @@
 // What an old hand would do next.
 import ./job { Job }
-import ./thermometers { Side, Spot }
+import ./valve { Notch }
 
 pub type Advice =
   | measure(room: Int)
   | wait
   | open(room: Int)
-  | throttle(room: Int)
+  | throttle(room: Int, notch: Notch)
   | cool_water
   | heat_water
   | hand_over
@@ -18,18 +18,16 @@ pub fn next_step(work: Job) -> Advice {
   judged = work.verdict()
   if judged.outcome == :balanced { return :hand_over }
   cold = judged.findings.find_where(it => it.is_fault()) else return :cool_water
-  if work.adjustments.is_empty() and not is_measured(work, cold) { return :measure(cold) }
+  if work.adjustments.is_empty() and work.kit.clips.size < 2 { return :measure(cold) }
   if judged.findings.has(:water_too_cool) { return :heat_water }
 
   for index, finding in judged.findings {
     if finding.is_fault() and spare_notches(work, index) < 0 { return :open(index) }
   }
 
-  :throttle(greediest(work) else panic("a starved room's water must be going somewhere"))
-}
-
-fn is_measured(work: Job, room: Int) -> Bool {
-  Side.all.all(side => work.kit.is_on(Spot { room, side }))
+  // One notch down from wide open does almost nothing, so this goes most of the way.
+  greedy = greediest(work) else panic("a starved room's water must be going somewhere")
+  :throttle(greedy, work.visit.best.notches[greedy] + spare_notches(work, greedy) / 3)
 }
 
 fn spare_notches(work: Job, room: Int) -> Int {

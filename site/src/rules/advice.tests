@@ -1,14 +1,14 @@
 import ./call_out
 import ./house { Water }
 import ./progress { Address, Progress }
-import ./valve { Notch }
+import ./thermometers { Side, Spot }
 
 fn follow(edit work: Job, step: Advice) {
   match step {
     :measure(room) => for side in Side.all { work.toggle_clip(Spot { room, side }) }
     :wait => work.wait_a_step()
     :open(room) => work.turn_valve(room, work.settings.notches[room] + 1)
-    :throttle(room) => work.turn_valve(room, work.settings.notches[room] - 1)
+    :throttle(room, notch) => work.turn_valve(room, notch)
     :cool_water => work.set_water(work.settings.water - 1)
     :heat_water => work.set_water(work.settings.water + 1)
     :hand_over => {}
@@ -29,6 +29,7 @@ test "following the advice earns a star, from any settings in any house" (
   for _ in 0..20_000 {
     step = next_step(work)
     if step == :hand_over { break }
+    if step is :throttle(room, _) { expect not work.verdict().findings[room].is_fault() }
     follow(edit work, step)
   }
 
