@@ -7,3 +7,15 @@ h1 :global(svg) { color: var(--primary) }
 
 .workbench { display: grid; grid-template-columns: minmax(0, 1fr) 19.5rem; align-items: start; gap: 1rem 1.5rem; margin: 0; padding: 0.25rem 0 0 }
 aside { display: grid; gap: 1rem }
+
+@media (width < 68rem) {
+  .app { padding-inline: 0.75rem }
+  .workbench { display: flex; flex-wrap: wrap; gap: 0.5rem 1.5rem }
+  .site { display: grid; grid-template-columns: minmax(0, 1fr); width: 100% }
+  aside { display: contents }
+}
+
+@media (width < 28rem) {
+  .masthead :global([role="tablist"]) { gap: 0.7rem }
+  .masthead :global([role="tab"]) { font-size: 0.8rem }
+}

@@ -148,6 +148,18 @@ test "saved text can't put a valve between notches or past its end, or in a miss
   expect text(tab, ".notch") == "Valve {notch} | Valve 8 | Valve 8 | Valve 8"
 }
 
+test "the largest house and its debrief fit a phone" {
+  set_time_limit(2m)
+  tab = open_tab("/")
+  tab.resize(360, 740)
+  visit_house(tab, 3)
+  clip(tab, "Loft flow")
+  clip(tab, "Loft return")
+  expect not tab.overflows_horizontally(css("html"))
+  tab.click("Hand over")
+  expect not tab.overflows_horizontally(css(".debrief"))
+}
+
 test "random clicks break nothing" {
   set_time_limit(2m)
   open_tab("/").run_random_steps(150)

@@ -2,3 +2,9 @@
 .foreman :global(svg) { flex: none; width: 1.7rem; height: 1.7rem; color: #d99a00 }
 .tip { flex: 1; margin: 0; font-size: 0.95rem }
 label { flex: none; margin: 0 }
+
+@media (width < 46rem) {
+  .foreman { order: -1; min-height: 6rem; margin: 0 0 0.25rem }
+  .tip { font-size: 0.85rem }
+  .foreman :global(svg) { display: none }
+}

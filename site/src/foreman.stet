@@ -19,7 +19,7 @@ pub view Foreman(starts_on: Bool) {
 fn tip(work: Job) -> Text {
   names = work.visit.home.rooms.map(room => room.name.lower_ascii())
   match advice.next_step(work) {
-    :measure(room) => "Measure first. Press the two dashed circles in the {names[room]} to clip "
+    :measure(room) => "Measure first. Press the two dashed buttons in the {names[room]} to clip "
       + "a thermometer to each of its pipes."
     :wait => "Once you've set it, let time pass. The pipes answer in minutes, but rooms take hours."
     :open(room) => "The {names[room]} valve is too tight. Open it a little."

@@ -5,7 +5,7 @@ with test_tabs
 
 test "the foreman walks a newcomer through the cottage" {
   tab = open_tab("/")
-  expect text(tab, ".tip").contains("circles in the bedroom")
+  expect text(tab, ".tip").contains("buttons in the bedroom")
   clip(tab, "Bedroom flow")
   clip(tab, "Bedroom return")
   expect text(tab, ".tip").starts_with("The bathroom is taking more")
@@ -21,5 +21,5 @@ test "in later houses he keeps quiet until he's asked" {
   visit_house(tab, 2)
   expect text(tab, ".tip") == "The foreman is in the van if you need him."
   tab.click("Tips")
-  expect text(tab, ".tip").contains("circles in the living room")
+  expect text(tab, ".tip").contains("buttons in the living room")
 }

@@ -3,3 +3,7 @@ p { margin: 0 }
 .complaint { font-family: Georgia, serif; font-size: 1.1rem; font-style: italic; line-height: 1.3 }
 .goal { font-size: 0.9rem }
 strong { color: var(--primary-text) }
+
+@media (width < 68rem) {
+  .job-card { order: -1; width: 100% }
+}

@@ -23,16 +23,8 @@ pub view Timeline(work: Job) {
     <h3>"Your adjustments"</h3>
     <p class="patience">{patience(work.adjustments)}</p>
     if not work.adjustments.is_empty() {
-      <div>
-        <Chart
-          label="How far each room was from its target, through the whole job"
-          lines={plot.room_series(work, 0)}
-          time={plot.time_axis(0, work.minute())}
-          adjustments={work.adjustments}
-          width={760}
-          is_relative={true}
-        />
-      </div>
+      <div class="wide-only"><WholeJob work={work} width={760}/></div>
+      <div class="narrow-only"><WholeJob work={work} width={320}/></div>
       <data_table.Table table={@table} label="Your adjustments">
         view cell(line, field) {
           match field {
@@ -44,6 +36,17 @@ pub view Timeline(work: Job) {
       </data_table.Table>
     }
   </section>
+}
+
+view WholeJob(work: Job, width: Int) {
+  <Chart
+    label="How far each room was from its target, through the whole job"
+    lines={plot.room_series(work, 0)}
+    time={plot.time_axis(0, work.minute())}
+    adjustments={work.adjustments}
+    width={width}
+    is_relative={true}
+  />
 }
 
 fn patience(adjustments: [Adjustment]) -> Text {

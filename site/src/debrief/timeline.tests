@@ -21,8 +21,8 @@ test "only the adjustment that didn't wait for the one before is marked" {
   expect text(tab, ".patience").starts_with("You made 1 of 3 before")
 
   // One hour of the eight is an eighth of the way from 44 to 746.
-  expect tab.count(css(".timeline .flag")) == 3
-  expect tab.attribute(css(".timeline .early circle"), "cx") == "131.8"
+  expect tab.count(css(".timeline .wide-only .flag")) == 3
+  expect tab.attribute(css(".timeline .wide-only .early circle"), "cx") == "131.8"
 }
 
 test "a trainee who waits each time has no marks" {

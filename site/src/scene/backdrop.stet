@@ -24,7 +24,7 @@ pub view Backdrop(home: House) {
   <path class="moon" d="M58 56 a22 22 0 1 0 22 30 a19 19 0 0 1 -22 -30"/>
   <text class="weather" x="20" y="34">"{room.outdoors.to_fixed(0)}° outside"</text>
   <Fir x={40} ground={ground}/>
-  <Fir x={floor_right(home, 0) + 100} ground={ground}/>
+  if floor_right(home, 0) + 160 < width { <Fir x={width - 80} ground={ground}/> }
   <rect class="earth" y={ground} width={width} height={height - ground}/>
   <rect class="snow" y={ground - 5} width={width} height="9"/>
   for floor in reverse 0..home.floor_count() { <Story home={home} floor={floor}/> }

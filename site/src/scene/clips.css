@@ -23,7 +23,7 @@
   cursor: pointer;
 }
 
-.clip:hover { background: #ffe066 }
+@media (hover: hover) { .clip:hover { background: #fff0b0 } }
 .clip[aria-pressed="true"] { height: 1.8em; padding: 0 0.5em 0 0.2em; border-style: solid; background: #ffe066 }
 .inlet { left: calc(var(--inlet-x) * var(--unit)) }
 .outlet { left: calc(var(--outlet-x) * var(--unit)) }
@@ -35,4 +35,11 @@
   padding: 0.1em 0.55em;
   background: #33262a;
   color: #ffe066;
+}
+
+@media (width < 46rem) {
+  .clips { display: flex; flex-wrap: wrap; grid-column: 1 / -1; align-items: center; gap: 0.4rem }
+  .clip, .drop { position: static; translate: none }
+  .clip, .clip[aria-pressed="true"] { gap: 0.25em; height: 2.5em; padding: 0 0.7em 0 0.4em; border-radius: 2em }
+  .side { display: inline; font-weight: 400 }
 }

@@ -25,3 +25,26 @@ h3 { font-size: 1.05em; font-weight: 600; line-height: inherit }
 .pips { display: flex; justify-content: center; gap: 0.12em; margin-top: 0.2em }
 .pips i { width: 0.33em; height: 0.45em; border-radius: 0.1em; background: #ddd3ca }
 .pips .lit { background: #d9501f }
+
+/* On a phone the picture is too small to press, so the panels become cards below it. */
+@media (width < 46rem) {
+  .room {
+    position: static;
+    display: grid;
+    grid-template-columns: 1fr auto;
+    align-items: center;
+    gap: 0.5rem;
+    width: auto;
+    height: auto;
+    margin-top: 0.5rem;
+    padding: 0.7rem 0.8rem;
+    border-radius: 14px;
+    background: #ffe2c2;
+    font-size: 0.95rem;
+  }
+
+  .cold { background: #c6dff6 }
+  .climate, .valve { position: static }
+  .air { font-size: 1.6em }
+  .valve { font-size: 1.15rem }
+}
