@@ -56,6 +56,7 @@ test "turning up the heat pump warms the bedroom, and roasts the rest" {
   settle(tab)
   expect text(tab, ".water, .pump-display") == "50° | 50°"
   expect text(tab, ".air") == "26.6° | 25.8° | 28.9° | 19.1°"
+  expect text(tab, ".target") == "Hot, needs 21° | Hot, needs 20° | Hot, needs 22° | Needs 19° ✓"
 
   click_times(tab, "Hotter water", 10)
   expect tab.is_disabled("Hotter water")

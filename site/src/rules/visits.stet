@@ -41,7 +41,7 @@ pub fn semi() -> Visit {
   ]
   Visit(
     "Your colleague fiddled with everything and turned it right up. "
-      + "We're roasting, except in the study, and the bills are awful.",
+      + "Half the house is roasting, and two rooms are freezing.",
     House { rooms, rooms_per_floor: 3 },
     Settings { notches: [8, 7, 1, 8, 0, 8], water: 54 },
   )

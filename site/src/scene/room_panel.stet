@@ -8,6 +8,9 @@ import ../wording { degrees }
 import ./clips { Clips }
 import ./layout
 
+// A room is called hot when it's this far above its target.
+const hot_excess = 3.0
+
 pub view RoomPanel(index: Int, heated: Room, reading: Reading) {
   is_cold = not heated.is_warm_at(reading.air)
 
@@ -23,13 +26,17 @@ pub view RoomPanel(index: Int, heated: Room, reading: Reading) {
     <div class="climate">
       <h3>{heated.name}</h3>
       <p class="air">{degrees(reading.air)}</p>
-      <p class="target">
-        if is_cold { "Cold, needs {heated.target()}°" } else { "Needs {heated.target()}° ✓" }
-      </p>
+      <p class="target">{comfort(heated, reading.air)}</p>
     </div>
     <Valve index={index} name={heated.name}/>
     <Clips index={index} name={heated.name} reading={reading}/>
   </section>
+}
+
+fn comfort(heated: Room, air: F64) -> Text {
+  target = heated.target()
+  if not heated.is_warm_at(air) { return "Cold, needs {target}°" }
+  if heated.is_warm_at(air - hot_excess) { "Hot, needs {target}°" } else { "Needs {target}° ✓" }
 }
 
 view Valve(index: Int, name: Str) {
