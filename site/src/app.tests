@@ -66,6 +66,7 @@ test "a patient trainee earns a star, and is sent to the next house" {
 
   tab.click("Cooler water")
   tab.click("Hand over")
+  expect text(tab, ".timing").starts_with("★")
   tab.click("Next house")
   expect text(tab, ".medal") == "★"
   expect text(tab, "[aria-selected=true]") == "14 Alder Road"

@@ -24,6 +24,7 @@ pub view Debrief(work: Job) {
       <div>
         <h2 tabindex="-1" autofocus>{headline(@judged.outcome)}</h2>
         <p>{summary(work, @judged)}</p>
+        <Timing work={work}/>
       </div>
     </header>
     if not work.is_settled() {
@@ -39,6 +40,15 @@ pub view Debrief(work: Job) {
       if @judged.outcome == :balanced { <NextHouse/> }
     </footer>
   </dialog.Dialog>
+}
+
+// The list of adjustments is a long way down, so its gist goes at the top.
+view Timing(work: Job) {
+  if progress.award_for(work) == :flawless {
+    <p class="timing">"★ You let every change settle before the next."</p>
+  } else if work.early_count() > 0 {
+    <p class="timing">"You made {work.early_count().with_noun("adjustment")} too early."</p>
+  }
 }
 
 view NextHouse() {

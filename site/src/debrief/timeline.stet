@@ -21,7 +21,7 @@ pub view Timeline(work: Job) {
 
   <section class="timeline">
     <h3>"Your adjustments"</h3>
-    <p class="patience">{patience(work.adjustments)}</p>
+    <p class="patience">{patience(work)}</p>
     if not work.adjustments.is_empty() {
       <div class="wide-only"><WholeJob work={work} width={760}/></div>
       <div class="narrow-only"><WholeJob work={work} width={320}/></div>
@@ -49,11 +49,11 @@ view WholeJob(work: Job, width: Int) {
   />
 }
 
-fn patience(adjustments: [Adjustment]) -> Text {
-  early = adjustments.count(it => it.was_early)
-  if adjustments.is_empty() { return "You didn't adjust anything." }
+fn patience(work: Job) -> Text {
+  (early, total) = (work.early_count(), work.adjustments.size)
+  if total == 0 { return "You didn't adjust anything." }
   if early == 0 { return "The house had settled before every one of them." }
-  "You made {early} of {adjustments.size} before the previous one had settled. "
+  "You made {early} of {total} before the previous one had settled. "
     + "Readings that are still moving can't tell you what the last change did."
 }
 

@@ -19,6 +19,7 @@ test "only the adjustment that didn't wait for the one before is marked" {
   expect cells(tab, ".timeline", 2) == "0 h 00 min | 1 h 00 min | 8 h 00 min"
   expect cells(tab, ".timeline", 3) == "House had settled | Too early | House had settled"
   expect text(tab, ".patience").starts_with("You made 1 of 3 before")
+  expect text(tab, ".timing") == "You made 1 adjustment too early."
 
   // One hour of the eight is an eighth of the way from 44 to 746.
   expect tab.count(css(".timeline .wide-only .flag")) == 3
@@ -40,4 +41,22 @@ test "a slip that's taken back at once isn't listed" {
   tab.click("Cooler water")
   tab.click("Hand over")
   expect text(tab, ".patience") == "You didn't adjust anything."
+}
+
+test "the last of many adjustments can be scrolled to" {
+  set_time_limit(3m)
+  tab = open_tab("/")
+  for _ in 0..15 {
+    for label in ["Hotter water", "Close the Kitchen valve a notch"] { tab.click(label) }
+    for label in ["Cooler water", "Open the Kitchen valve a notch"] { tab.click(label) }
+  }
+
+  throttle(tab, "Bathroom", 1)
+  tab.click("Hand over")
+
+  // Each round of four puts everything back as it was, so the next begins in a settled house.
+  expect text(tab, ".patience").starts_with("You made 45 of 61")
+  tab.scroll_by(css(".debrief"), 0.0, 10_000.0)
+  wait(1s)
+  expect cells(tab, ".timeline", 1).contains("Bathroom valve, 8 → 7")
 }

@@ -37,6 +37,8 @@ pub fn Job.flow(self) -> Flow { @visit.home.flow(@settings.notches) }
 
 pub fn Job.is_settled(self) -> Bool { @now == @settled }
 
+pub fn Job.early_count(self) -> Int { @adjustments.count(it => it.was_early) }
+
 pub fn Job.verdict(self) -> Verdict { verdict.judge(@visit, @settings) }
 
 pub fn Job.turn_valve(edit self, room: Int, notch: Notch) {

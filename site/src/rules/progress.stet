@@ -47,7 +47,7 @@ pub fn Progress.earn(edit self, award: Award) {
 
 pub fn award_for(work: Job) -> Award {
   if work.verdict().outcome != :balanced { return :unearned }
-  if work.adjustments.any(it => it.was_early) { :balanced } else { :flawless }
+  if work.early_count() > 0 { :balanced } else { :flawless }
 }
 
 fn Progress.here(edit self) -> edit Record { @records.get_or_insert(@address, Record {}) }
