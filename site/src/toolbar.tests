@@ -8,6 +8,7 @@ test "throttling the bathroom warms the bedroom, but only as time passes" {
   throttle(tab, "Bathroom", 6)
   wait(10s)
   expect text(tab, ".notch") == "Valve 8 | Valve 8 | Valve 2 | Valve 8"
+  expect tab.count(css("[aria-label=Bathroom] .lit")) == 2
   expect text(tab, ".air") == "22.8° | 22.1° | 24.6° | 16.8°"
   expect text(tab, ".settling") == "Not settled"
 

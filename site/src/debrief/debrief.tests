@@ -35,6 +35,7 @@ test "the trainee's valves are compared with a novice's and an expert's" {
   click_times(tab, "Hotter water", 3)
   tab.click("Hand over")
   expect text(tab, ".bar") == "50° | 42° | 40°"
+  expect tab.attribute(css(".own .bar"), "style") == "width: 70%;"
   expect text(tab, ".use") == "33.2 kWh a day | 23.8 kWh a day | 20.8 kWh a day"
 }
 

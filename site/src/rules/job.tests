@@ -88,3 +88,11 @@ test "a return pipe shows an adjustment before its room does" {
   expect (soon.outlet - start.outlet) / (end.outlet - start.outlet) > 0.5
   expect (soon.air - start.air) / (end.air - start.air) < 0.25
 }
+
+test "a house isn't called settled while a room still has a tenth of a degree to go" {
+  var job = cottage_after([each(Act.turn(2, 2), Act.turn(0, 0), Act.set_water(60))])
+  settle(edit job)
+  for index, reading in job.past[job.past.size - 1] {
+    expect reading.air.is_near(job.now[index].air, 0.1)
+  }
+}

@@ -6,6 +6,12 @@ test "each house starts with a cold room, and balancing saves at least 8° over 
   expect visit.goal() <= 45
 }
 
+test "the best valves warm each house at any water that the trainee is blamed for" {
+  visit = each(cottage(), semi(), townhouse())
+  flow = visit.home.flow(visit.best.notches)
+  for water in visit.best.water..=house.hottest_water { expect visit.home.is_warm(flow, water) }
+}
+
 test "only the bakery's loft has an undersized radiator" {
   rooms = [cottage(), semi(), townhouse()].flat_map(visit => visit.home.rooms)
   expect rooms.filter(it => it.is_undersized()).map(it => it.name) == ["Loft"]

@@ -23,3 +23,14 @@ test "only the cold bedroom, upstairs on the right, is painted blue" {
   expect tab.count(css(".glow")) == 3
   expect tab.count(css(`g[transform="translate(480 104)"] > .chill`)) == 1
 }
+
+test "the starved radiator fades from hot to cold, and its water crawls" {
+  tab = open_tab("/")
+  fins = `g[transform="translate(480 104)"] > .fin`
+  expect tab.attribute(css("{fins}:nth-of-type(2)"), "style") == "--heat: 80%;"
+  expect tab.attribute(css("{fins}:last-of-type"), "style") == "--heat: 3%;"
+
+  // By hand, (80 / 27.34)^0.7 is 2.12.
+  dots = css(".supply.bore-microbore + .current")
+  expect tab.attribute(dots, "style") == "animation-duration: 2.12s;"
+}
