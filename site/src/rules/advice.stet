@@ -1,6 +1,7 @@
 // What an old hand would do next.
 import ./job { Job }
 import ./valve { Notch }
+import ./verdict { Finding }
 
 pub type Advice =
   | measure(room: Int)
@@ -26,7 +27,8 @@ pub fn next_step(work: Job) -> Advice {
   }
 
   // One notch down from wide open does almost nothing, so this goes most of the way.
-  greedy = greediest(work) else panic("a starved room's water must be going somewhere")
+  greedy =
+    greediest(work, judged.findings) else panic("a starved room's water must be going somewhere")
   :throttle(greedy, work.visit.best.notches[greedy] + spare_notches(work, greedy) / 3)
 }
 
@@ -34,10 +36,13 @@ fn spare_notches(work: Job, room: Int) -> Int {
   work.settings.notches[room] - work.visit.best.notches[room]
 }
 
-// Of the rooms whose valves could be narrower, the one that takes the most water for its needs.
-fn greediest(work: Job) -> Int? {
+// Of the rooms that could spare some water, the one that takes the most for its needs.
+fn greediest(work: Job, findings: [Finding]) -> Int? {
   (rooms, flow) = (work.visit.home.rooms, work.flow())
-  candidates =
-    List.filled_by(rooms.size, index => index).filter(index => spare_notches(work, index) > 0)
+  var candidates = List<Int>()
+  for index, finding in findings {
+    if not finding.is_fault() and spare_notches(work, index) > 0 { candidates.push(index) }
+  }
+
   candidates.max_by(index => flow.through(index) / rooms[index].heat_loss)
 }

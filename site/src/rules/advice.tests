@@ -15,13 +15,7 @@ fn follow(edit work: Job, step: Advice) {
   }
 }
 
-test "following the advice earns a star, from any settings in any house" (
-  address: Address,
-  number: call_out.Number,
-  notches: [Notch; 9],
-  water: Water,
-) {
-  set_time_limit(5m)
+fn expect_good_advice(address: Address, number: call_out.Number, notches: [Notch], water: Water) {
   var visit = Progress { address, call_out_number: number }.job().visit
   visit.as_found = house.Settings { notches: notches[..visit.home.rooms.size], water }
 
@@ -34,4 +28,18 @@ test "following the advice earns a star, from any settings in any house" (
   }
 
   expect progress.award_for(work) == :flawless
+}
+
+test "following the advice earns a star, from any settings in any house" (
+  address: Address,
+  number: call_out.Number,
+  notches: [Notch; 9],
+  water: Water,
+) {
+  set_time_limit(5m)
+  expect_good_advice(address, number, notches, water)
+}
+
+test "a cold room isn't throttled, even when it takes the most water for its needs" {
+  expect_good_advice(:call_out, 30, [0, 0, 0, 7, 0, 3, 6, 0, 0], 30)
 }
