@@ -4,7 +4,10 @@
 label { flex: none; margin: 0 }
 
 @media (width < 46rem) {
-  .foreman { order: -1; min-height: 6rem; margin: 0 0 0.25rem }
+  .foreman { order: -1; margin: 0 0 0.25rem }
+
+  /* There's room for the longest tip, so that a new one doesn't move the buttons below. */
+  .foreman:has(:checked) { min-height: 7.5rem }
   .tip { font-size: 0.85rem }
   .foreman :global(svg) { display: none }
 }

@@ -30,7 +30,8 @@ pub view Logger() {
     </h2>
     if work.kit.clips.is_empty() {
       <p class="unclipped muted">
-        "Clip a thermometer to each of a radiator's pipes. A small drop between them means a lot of water, and a large drop means little."
+        "Clip a thermometer to each of a radiator's pipes. A small drop between them "
+        "means a lot of water, and a large drop means little."
       </p>
     } else {
       <Chart

@@ -29,7 +29,8 @@ pub view Debrief(work: Job) {
     </header>
     if not work.is_settled() {
       <p class="alert warning unsettled">
-        "The house hadn't settled. It's judged on where each room will end up, which may not be what you last saw."
+        "The house hadn't settled. It's judged on where each room will end up, "
+        "which may not be what you last saw."
       </p>
     }
     <LowestWater work={work}/>

@@ -76,6 +76,6 @@ table tone(finding: Finding) -> Literal {
 
 fn sizing_note(heated: Room) -> Text {
   "The {heated.name.lower_ascii()} loses {heated.heat_loss} W, and its radiator gives "
-    + "{heated.most_watts()} W at most with water at {design_water}°. No balancing can make that up, "
-    + "so quote for a bigger radiator."
+    + "{heated.most_watts()} W at most with water at {design_water}°. No balancing can make "
+    + "that up, so quote for a bigger radiator."
 }

@@ -43,7 +43,8 @@ pub view Scene() {
     </label>
     if @shows_flow {
       <p class="flow-note muted">
-        "Flows are in liters an hour. At every junction, what goes in comes out, to within {shown_tolerance_liters} L/h of rounding."
+        "Flows are in liters an hour. At every junction, what goes in comes out, to within "
+        "{shown_tolerance_liters} L/h of rounding."
       </p>
     }
     for index, room in home.rooms key index {
