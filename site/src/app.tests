@@ -82,9 +82,7 @@ test "a cold house earns nothing" {
 test "the bakery is balanced although its loft is cold, and the radiator gets the blame" {
   tab = open_tab("/")
   visit_house(tab, 3)
-  for name in ["Kitchen", "Bedroom", "Loft"] { throttle(tab, name, 4) }
-  for name in ["Bathroom", "Study"] { throttle(tab, name, 5) }
-  throttle(tab, "Dining room", 3)
+  steps.balance_the_bakery(tab)
   click_times(tab, "Cooler water", 4)
   tab.click("Hand over")
   expect text(tab, ".outcome h2") == "Balanced"

@@ -30,6 +30,13 @@ pub fn rush_the_cottage(tab: BrowserTab) {
   tab.click("Cooler water")
 }
 
+// Leaves the bakery's valves so that 40° warms every room but the loft, without waiting at all.
+pub fn balance_the_bakery(tab: BrowserTab) {
+  for name in ["Kitchen", "Bedroom", "Loft"] { throttle(tab, name, 4) }
+  for name in ["Bathroom", "Study"] { throttle(tab, name, 5) }
+  throttle(tab, "Dining room", 3)
+}
+
 // One column of a table, counting from 1.
 pub fn cells(tab: BrowserTab, table: Str, number: Int) -> Text {
   text(tab, "{table} tbody tr > :nth-child({number})")

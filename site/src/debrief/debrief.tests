@@ -1,5 +1,5 @@
 import test_tabs { css, open_tab, wait }
-import ../steps { click_times, cells, rush_the_cottage, settle, text, throttle }
+import ../steps { click_times, cells, rush_the_cottage, settle, text, throttle, visit_house }
 
 with test_tabs
 
@@ -71,4 +71,23 @@ test "handing over stops the clock, and Escape goes back to the job" {
   tab.press("escape")
   expect tab.count(css(".outcome")) == 0
   expect text(tab, ".elapsed") == "0 h 15 min"
+}
+
+test "with water above the goal, the bakery's cold loft doesn't make it a cold house" {
+  tab = open_tab("/")
+  visit_house(tab, 3)
+  steps.balance_the_bakery(tab)
+  tab.click("Hand over")
+  expect text(tab, ".outcome h2") == "Warm, but running hot"
+  expect cells(tab, ".room-table", 6) == "Warm | ".repeat(7) + "Radiator too small, not your fault"
+}
+
+test "of the bakery's three cold rooms, the loft isn't counted against the trainee" {
+  tab = open_tab("/")
+  visit_house(tab, 3)
+  expect text(tab, ".cold h3") == "Living room | Nursery | Loft"
+  tab.click("Hand over")
+  expect text(tab, ".outcome p").starts_with("2 rooms will settle needlessly cold.")
+  expect text(tab, ".room-table .danger") == "Short of water | Short of water"
+  expect text(tab, ".lowest .note") == "Undersized radiators aren't counted."
 }

@@ -13,7 +13,7 @@ const fair_milliliters_per_watt = 108
 // others or cooling the water could only make that room colder, so no notch is ever opened in vain,
 // and a room that wants more while wide open shows that no setting works.
 pub fn best_settings(home: House) -> Settings? {
-  claim if result is some(best) { home.is_warm(home.flow(best.notches), best.water) }
+  claim if result is some(best) { home.warms_all_it_can(home.flow(best.notches), best.water) }
 
   var best: Settings? = none
   var notches = List.filled(home.rooms.size, Notch(1))
@@ -34,7 +34,7 @@ fn opened_until_warm(home: House, take notches: List<Notch>, water: Water) -> Li
 }
 
 fn first_wanting(home: House, flow: Flow, water: Water) -> Int? {
-  claim if result is none { home.is_warm(flow, water) }
+  claim if result is none { home.warms_all_it_can(flow, water) }
 
   for index, room in home.rooms {
     // An undersized radiator can't warm its room, but the goal mustn't rely on starving it.

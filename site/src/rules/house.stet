@@ -40,6 +40,22 @@ pub fn House.settled_air(self, index: Int, flow: Flow, water: Water) -> F64 {
   @rooms[index].settled_air(flow.through(index), F64(water))
 }
 
+// What the claims mean by a warm room: once it has settled, its thermometer reads its target or
+// more. The code doesn't call this, so a slip in the code can't change what's claimed.
+pub spec fn House.reaches_target(self, index: Int, flow: Flow, water: Water) -> Bool {
+  require 0 <= index < @rooms.size
+
+  heated = @rooms[index]
+  room.tenths(heated.settled_air(flow.through(index), F64(water))) >= heated.kind.target * 10
+}
+
+// Every room reaches its target, apart from any whose radiator can't cover its loss.
+pub spec fn House.warms_all_it_can(self, flow: Flow, water: Water) -> Bool {
+  every index, heated in @rooms {
+    heated.most_watts() < heated.heat_loss or @reaches_target(index, flow, water)
+  }
+}
+
 // Whether a room settles below its target, although its radiator is large enough.
 pub fn House.is_short(self, index: Int, flow: Flow, water: Water) -> Bool {
   not @rooms[index].is_undersized()
@@ -47,7 +63,7 @@ pub fn House.is_short(self, index: Int, flow: Flow, water: Water) -> Bool {
 }
 
 pub fn House.is_warm(self, flow: Flow, water: Water) -> Bool {
-  claim result == (every index in 0..@rooms.size { not @is_short(index, flow, water) })
+  claim result == @warms_all_it_can(flow, water)
 
   for index in 0..@rooms.size {
     if @is_short(index, flow, water) { return false }
@@ -58,8 +74,10 @@ pub fn House.is_warm(self, flow: Flow, water: Water) -> Bool {
 
 // The coolest water that leaves no room short, or none if even the hottest does.
 pub fn House.lowest_water(self, flow: Flow) -> Water? {
-  claim if result is some(lowest) { @is_warm(flow, lowest) }
-  claim every water in coolest_water..(result else hottest_water + 1) { not @is_warm(flow, water) }
+  claim if result is some(lowest) { @warms_all_it_can(flow, lowest) }
+  claim every water in coolest_water..(result else hottest_water + 1) {
+    not @warms_all_it_can(flow, water)
+  }
 
   for water in coolest_water..=hottest_water {
     if @is_warm(flow, water) { return water }

@@ -15,17 +15,36 @@ pub data Verdict { outcome: Outcome, findings: List<Finding> }
 pub fn judge(visit: Visit, settings: Settings) -> Verdict {
   spec home = visit.home
   spec solved = home.flow(settings.notches)
+  spec is_nobody_let_down = every index, room in home.rooms {
+    settings.notches[index] != valve.closed
+      and (room.most_watts() < room.heat_loss or home.reaches_target(index, solved, settings.water))
+  }
+
   claim result.findings.size == home.rooms.size
 
-  // The job succeeds just when the water meets the goal, no radiator is shut off, and every room
-  // settles at its target unless its radiator is undersized.
+  // The job succeeds just when the water is within a degree of the best, no radiator is shut off,
+  // and every room settles at its target unless its radiator is undersized.
   claim (result.outcome == :balanced)
-    == (settings.water <= visit.goal()
-      and (every index, room in home.rooms {
-        settings.notches[index] != valve.closed
-          and (room.is_undersized()
-            or room.is_warm_at(home.settled_air(index, solved, settings.water)))
-      }))
+    == (is_nobody_let_down and settings.water <= visit.best.water + 1)
+
+  // However hot the water is, an undersized radiator's room doesn't make it a cold house.
+  claim (result.outcome == :running_hot)
+    == (is_nobody_let_down and settings.water > visit.best.water + 1)
+  claim (result.outcome == :left_cold) == not is_nobody_let_down
+
+  // What's said of each room is true of it. No two of these can hold at once.
+  claim every index, room in home.rooms {
+    is_open = settings.notches[index] != valve.closed
+    is_cold = not home.reaches_target(index, solved, settings.water)
+    is_big_enough = room.most_watts() >= room.heat_loss
+    match result.findings[index] {
+      :shut_off => not is_open
+      :warm => is_open and not is_cold
+      :undersized => is_open and is_cold and not is_big_enough
+      :water_too_cool => is_open and is_cold and is_big_enough and settings.water < visit.best.water
+      :starved => is_open and is_cold and is_big_enough and settings.water >= visit.best.water
+    }
+  }
 
   // An undersized radiator is never blamed on the balancing.
   claim every index, room in home.rooms {
@@ -49,8 +68,26 @@ pub fn judge(visit: Visit, settings: Settings) -> Verdict {
   Verdict { outcome, findings }
 }
 
+// The debrief never names a lowest water that the verdict would contradict. With no valve closed, a
+// trainee who turns the dial to it leaves nobody cold, and one who goes below it does.
+pub proof fn lowest_water_agrees_with_verdict(visit: Visit, settings: Settings) {
+  require settings.notches.size == visit.home.rooms.size
+
+  spec lowest = visit.home.lowest_water(visit.home.flow(settings.notches))
+  claim if judge(visit, settings) returns judged {
+    if not (lowest is some(water) and settings.water >= water) {
+      judged.outcome == :left_cold
+    } else if lowest == settings.water and not settings.notches.has(valve.closed) {
+      judged.outcome != :left_cold
+    }
+  }
+}
+
 // Whether the trainee could have put this right.
 pub fn Finding.is_fault(self) -> Bool {
+  // The debrief counts the faults, and the foreman acts on them.
+  claim if self == :undersized { not result }
+
   match self {
     :warm | :undersized => false
     :shut_off | :water_too_cool | :starved => true
