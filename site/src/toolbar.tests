@@ -62,3 +62,21 @@ test "turning up the heat pump warms the bedroom, and roasts the rest" {
   click_times(tab, "Hotter water", 10)
   expect tab.is_disabled("Hotter water")
 }
+
+test "each press moves its own valve by one notch, and nothing else" {
+  tab = open_tab("/")
+  steps.visit_house(tab, 2)
+  var notches = [8, 7, 1, 8, 0, 8]
+  for room, name in tab.texts(css(".room h3")) {
+    for (verb, step) in [("Open", 1), ("Close", -1), ("Close", -1), ("Open", 1)] {
+      label = "{verb} the {name} valve a notch"
+      expect tab.is_disabled(label) == not (0 <= notches[room] + step <= 8)
+      if tab.is_disabled(label) { continue }
+      tab.click(label)
+      notches[room] += step
+      expect tab.texts(css(".notch"))
+        == notches.map(it => if it == 0 { "Closed" } else { "Valve {it}" })
+      expect text(tab, ".water") == "54°"
+    }
+  }
+}

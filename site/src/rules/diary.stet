@@ -15,6 +15,16 @@ pub type Move = turn(room: Size, notch: Notch) | set_water(Water) | clip(Spot) |
 pub Move is Json
 
 pub fn perform(edit work: Job, move: Move) {
+  spec was = old work.settings
+
+  // A move sets the control that it names, and no other.
+  claim work.settings.notches == match move {
+    :turn(room, notch) if room < work.visit.home.rooms.size => was.notches.with_item_at(room, notch)
+    else => was.notches
+  }
+
+  claim work.settings.water == if move is :set_water(water) { water } else { was.water }
+
   // Saved text can be edited by hand, and so may name a room that isn't there.
   room_count = work.visit.home.rooms.size
   match move {

@@ -19,6 +19,9 @@ pub type Job {
   // Where the readings are heading. It's kept because it's slow to work out at every step.
   settled: List<Reading>,
 }
+  // A verdict depends on these alone, so a trainee gains nothing by when he asks for it.
+  claim every method { identical(@visit, old @visit) }
+  claim every pub method except [turn_valve, set_water] { identical(@settings, old @settings) }
 
 // The house has been left alone for days, so it starts out settled.
 pub fn Job.new(take visit: Visit) -> Job {
@@ -46,7 +49,10 @@ pub fn Job.turn_valve(edit self, room: Int, notch: Notch) {
   spec is_same_turn = old @adjustments.last() is some(last)
     and last.control == :valve(room)
     and last.minute == old @minute()
-  claim @settings.notches[room] == notch
+
+  // No other valve moves, and nor does the dial.
+  claim @settings.notches == (old @settings.notches).with_item_at(room, notch)
+  claim @settings.water == old @settings.water
   claim if old @settings.notches[room] != notch and not is_same_turn {
     @adjustments.size == count + 1 and @adjustments[count].was_early == not old @is_settled()
   }
@@ -62,7 +68,7 @@ pub fn Job.set_water(edit self, water: Water) {
   spec is_same_turn = old @adjustments.last() is some(last)
     and last.control == :heat_pump
     and last.minute == old @minute()
-  claim @settings.water == water
+  claim @settings.water == water and @settings.notches == old @settings.notches
   claim if old @settings.water != water and not is_same_turn {
     @adjustments.size == count + 1 and @adjustments[count].was_early == not old @is_settled()
   }
@@ -76,9 +82,6 @@ pub fn Job.set_water(edit self, water: Water) {
 pub fn Job.toggle_clip(edit self, spot: Spot) { @kit.toggle(spot, @past.size) }
 
 pub fn Job.wait_a_step(edit self) {
-  // A verdict depends on these alone, so a trainee gains nothing by when he asks for it.
-  claim identical(@visit, old @visit) and identical(@settings, old @settings)
-
   next = temperatures.after_step(@visit.home, @flow(), @settings.water, @now)
   @past.push(@now)
 
