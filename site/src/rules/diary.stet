@@ -24,6 +24,7 @@ pub fn perform(edit work: Job, move: Move) {
   }
 
   claim work.settings.water == if move is :set_water(water) { water } else { was.water }
+  claim if move is :clip(_) | :wait(_) { work.adjustments == old work.adjustments }
 
   // Saved text can be edited by hand, and so may name a room that isn't there.
   room_count = work.visit.home.rooms.size

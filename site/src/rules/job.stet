@@ -1,5 +1,5 @@
 // A visit in progress: the settings, the pretend time, and all that has happened so far.
-import ./house { Settings, Water }
+import ./house { House, Settings, Water }
 import ./logbook { Adjustment, Control }
 import ./network { Flow }
 import ./temperatures { Reading, step_minutes }
@@ -19,14 +19,36 @@ pub type Job {
   // Where the readings are heading. It's kept because it's slow to work out at every step.
   settled: List<Reading>,
 }
+  // The stored readings always belong to the present settings.
+  claim identical(@settled, resting_readings(@visit.home, @settings))
+  claim @settled.size == @visit.home.rooms.size
+  claim every index, reading in @settled {
+    identical(reading.air, judged_air(@visit.home, @settings, index))
+  }
   // A verdict depends on these alone, so a trainee gains nothing by when he asks for it.
   claim every method { identical(@visit, old @visit) }
   claim every pub method except [turn_valve, set_water] { identical(@settings, old @settings) }
+  // Waiting and clipping leave the adjustments and their marks alone.
+  claim every pub method except [turn_valve, set_water] { @adjustments == old @adjustments }
+  // Once time has passed since an adjustment, nothing can change it or take it off the list.
+  claim every pub method {
+    every index, made in old @adjustments {
+      if made.minute < old @minute() { @adjustments.get(index) == made }
+    }
+  }
+  claim every method { @past.size >= old @past.size }
+
+spec fn judged_air(home: House, settings: Settings, index: Size) -> F64 {
+  home.settled_air(index, home.flow(settings.notches), settings.water)
+}
 
 // The house has been left alone for days, so it starts out settled.
 pub fn Job.new(take visit: Visit) -> Job {
+  claim identical(result.visit, old visit) and result.settings == old visit.as_found
+  claim identical(result.now, result.settled) and result.adjustments.is_empty()
+
   settings = copy visit.as_found
-  settled = temperatures.settled(visit.home, visit.home.flow(settings.notches), settings.water)
+  settled = resting_readings(visit.home, settings)
   Job { visit, settings, now: settled, settled }
 }
 
@@ -38,45 +60,64 @@ pub fn Job.readings_at(self, step: Int) -> [Reading] {
 
 pub fn Job.flow(self) -> Flow { @visit.home.flow(@settings.notches) }
 
-pub fn Job.is_settled(self) -> Bool { @now == @settled }
+pub fn Job.is_settled(self) -> Bool {
+  claim result == (@now == resting_readings(@visit.home, @settings))
+
+  // A house that's called settled shows just the temperatures that will be judged.
+  claim if result {
+    @now.size == @visit.home.rooms.size
+      and (every index, reading in @now {
+        reading.air == judged_air(@visit.home, @settings, index)
+      })
+  }
+
+  @now == @settled
+}
 
 pub fn Job.early_count(self) -> Int { @adjustments.count(it => it.was_early) }
 
 pub fn Job.verdict(self) -> Verdict { verdict.judge(@visit, @settings) }
 
-pub fn Job.turn_valve(edit self, room: Int, notch: Notch) {
-  spec count = old @adjustments.size
-  spec is_same_turn = old @adjustments.last() is some(last)
-    and last.control == :valve(room)
-    and last.minute == old @minute()
+// All that a click does to the list of adjustments.
+spec fn logs_click(job: Job, log: [Adjustment], control: Control, from: Int, to: Int) -> Bool {
+  (earlier, minute) = (job.adjustments, job.past.size * step_minutes)
+  if from == to { return log == earlier }
 
+  // Another click on the same control keeps that adjustment's mark, or takes it back altogether.
+  if earlier.last() is some(last) and last.control == control and last.minute == minute {
+    others = earlier[..earlier.size - 1]
+    return if last.from == to { log == others } else { log == others + [Adjustment { ..last, to }] }
+  }
+
+  // Any other click is a new adjustment, which is marked just when the house hasn't settled.
+  log.last() is some(made)
+    and log == earlier + [made]
+    and (made.minute, made.control, made.from, made.to) == (minute, control, from, to)
+    and made.was_early == (job.now != job.settled)
+}
+
+pub fn Job.turn_valve(edit self, room: Int, notch: Notch) {
   // No other valve moves, and nor does the dial.
   claim @settings.notches == (old @settings.notches).with_item_at(room, notch)
   claim @settings.water == old @settings.water
-  claim if old @settings.notches[room] != notch and not is_same_turn {
-    @adjustments.size == count + 1 and @adjustments[count].was_early == not old @is_settled()
-  }
+  claim logs_click(old self, @adjustments, :valve(room), old @settings.notches[room], notch)
 
   from = @settings.notches[room]
   if from == notch { return }
-  @settings.notches[room] = notch
   @note_change(:valve(room), from, notch)
+  @settings.notches[room] = notch
+  @settled = resting_readings(@visit.home, @settings)
 }
 
 pub fn Job.set_water(edit self, water: Water) {
-  spec count = old @adjustments.size
-  spec is_same_turn = old @adjustments.last() is some(last)
-    and last.control == :heat_pump
-    and last.minute == old @minute()
   claim @settings.water == water and @settings.notches == old @settings.notches
-  claim if old @settings.water != water and not is_same_turn {
-    @adjustments.size == count + 1 and @adjustments[count].was_early == not old @is_settled()
-  }
+  claim logs_click(old self, @adjustments, :heat_pump, old @settings.water, water)
 
   from = @settings.water
   if from == water { return }
-  @settings.water = water
   @note_change(:heat_pump, from, water)
+  @settings.water = water
+  @settled = resting_readings(@visit.home, @settings)
 }
 
 pub fn Job.toggle_clip(edit self, spot: Spot) { @kit.toggle(spot, @past.size) }
@@ -92,5 +133,8 @@ pub fn Job.wait_a_step(edit self) {
 fn Job.note_change(edit self, control: Control, from: Int, to: Int) {
   click = Adjustment { minute: @minute(), control, from, to, was_early: not @is_settled() }
   logbook.record(edit @adjustments, click)
-  @settled = temperatures.settled(@visit.home, @flow(), @settings.water)
+}
+
+fn resting_readings(home: House, settings: Settings) -> List<Reading> {
+  temperatures.settled(home, home.flow(settings.notches), settings.water)
 }

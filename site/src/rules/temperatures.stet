@@ -25,6 +25,11 @@ pub fn Reading.on(self, side: Side) -> F64 {
 }
 
 pub fn settled(home: House, flow: Flow, water: Water) -> List<Reading> {
+  claim result.size == home.rooms.size
+  claim every index, reading in result {
+    identical(reading.air, home.settled_air(index, flow, water))
+  }
+
   List.filled_by(home.rooms.size, index => {
     room = home.rooms[index]
     steady(room, flow.through(index), water, home.settled_air(index, flow, water))
