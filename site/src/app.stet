@@ -10,6 +10,9 @@ import ./scene/scene { Scene }
 import ./session
 import ./toolbar { Toolbar }
 
+// Whichever handler calls `earn`, it passes an award that the rules have just given.
+claim before progress.Progress.earn(_, award) { progress.award_for returned award }
+
 view Page() {
   <div class="app">
     <header class="masthead">

@@ -59,12 +59,7 @@ test "starting over asks first, and keeps the award" {
 
 test "a patient trainee earns a star, and is sent to the next house" {
   tab = open_tab("/")
-  for (name, notches) in [("Bathroom", 6), ("Living room", 3)] {
-    throttle(tab, name, notches)
-    settle(tab)
-  }
-
-  tab.click("Cooler water")
+  steps.balance_the_cottage_patiently(tab)
   tab.click("Hand over")
   expect text(tab, ".timing").starts_with("★")
   tab.click("Next house")
@@ -162,4 +157,23 @@ test "the largest house and its debrief fit a phone" {
 test "random clicks break nothing" {
   set_time_limit(2m)
   open_tab("/").run_random_steps(150)
+}
+
+test "a mark costs the star even after a long wait and a reload, until the job is started over" {
+  tab = open_tab("/")
+  rush_the_cottage(tab)
+  settle(tab)
+  clip(tab, "Bedroom return")
+  tab.reload()
+  tab.click("Hand over")
+  expect text(tab, ".outcome h2, .timing") == "Balanced | You made 3 adjustments too early."
+  tab.click("Back to the valves")
+  expect text(tab, ".medal") == "✓"
+
+  tab.click("Start over")
+  tab.click("Discard")
+  steps.balance_the_cottage_patiently(tab)
+  tab.click("Hand over")
+  tab.click("Back to the valves")
+  expect text(tab, ".medal") == "★"
 }

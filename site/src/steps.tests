@@ -30,6 +30,15 @@ pub fn rush_the_cottage(tab: BrowserTab) {
   tab.click("Cooler water")
 }
 
+pub fn balance_the_cottage_patiently(tab: BrowserTab) {
+  for (name, notches) in [("Bathroom", 6), ("Living room", 3)] {
+    throttle(tab, name, notches)
+    settle(tab)
+  }
+
+  tab.click("Cooler water")
+}
+
 // Leaves the bakery's valves so that 40° warms every room but the loft, without waiting at all.
 pub fn balance_the_bakery(tab: BrowserTab) {
   for name in ["Kitchen", "Bedroom", "Loft"] { throttle(tab, name, 4) }

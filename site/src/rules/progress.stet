@@ -3,6 +3,7 @@ import json { Json }
 import ./call_out
 import ./diary { Move }
 import ./job { Job }
+import ./verdict
 import ./visits { Visit }
 
 pub table Address | title: Str {
@@ -41,11 +42,23 @@ pub fn Progress.take_next_call_out(edit self) {
 
 // A worse try never takes an award away.
 pub fn Progress.earn(edit self, award: Award) {
+  spec earned = old @record_at(@address).award
+  claim @record_at(@address).award
+    == if earned == :flawless or award == :unearned { earned } else { award }
+  claim every other: Address {
+    other == old @address or @record_at(other) == (old self).record_at(other)
+  }
+
   edit record = @here()
   if Int(award) > Int(record.award) { record.award = award }
 }
 
 pub fn award_for(work: Job) -> Award {
+  spec is_balanced = verdict.judge(work.visit, work.settings).outcome == :balanced
+  spec is_unmarked = every made in work.adjustments { not made.was_early }
+  claim (result == :flawless) == (is_balanced and is_unmarked)
+  claim (result == :unearned) == not is_balanced
+
   if work.verdict().outcome != :balanced { return :unearned }
   if work.early_count() > 0 { :balanced } else { :flawless }
 }
