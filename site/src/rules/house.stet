@@ -1,8 +1,10 @@
 // A house, its pipework, and where its rooms settle for given settings.
 import ./network { Flow, Network }
-import ./pipe { Pipe }
+import ./pipe { Pipe, Route }
 import ./room { Room }
 import ./valve { Notch }
+
+part plumbing
 
 pub const coolest_water = 30
 pub const hottest_water = 60
@@ -20,7 +22,7 @@ pub data House {
   // These go from the ground floor up, and along each floor away from the heat pump.
   rooms: List<Room>,
   rooms_per_floor: Int,
-} where rooms_per_floor > 0
+} where rooms.size > 0 and rooms_per_floor > 0
 
 pub fn House.floor_count(self) -> Int { @rooms.size.ceil_div(@rooms_per_floor) }
 
@@ -33,7 +35,15 @@ pub fn House.flow(self, notches: [Notch]) -> Flow {
     if notch == valve.closed { result.through(index) == 0 }
   }
 
-  network.solve(@riser_to(0), notches)
+  // Every room is fed exactly once, and their radiators' flows add up to the pump's.
+  claim result.network().radiators() == range_list(0, @rooms.size)
+  claim result.total_through(range_list(0, @rooms.size)) == result.rate
+
+  pipework = @riser_to(0)
+  solved = network.solve(pipework, notches)
+  proof feeds_each_room_once(self, pipework, 0, @rooms.size)
+  proof network.radiators_take_it_all(solved)
+  solved
 }
 
 pub fn House.settled_air(self, index: Int, flow: Flow, water: Water) -> F64 {
@@ -87,12 +97,18 @@ pub fn House.lowest_water(self, flow: Flow) -> Water? {
 }
 
 fn House.riser_to(self, floor: Int) -> Network {
+  proved require @has_route(:riser(floor))
+  claim @is_plumbed(result, floor * @rooms_per_floor, @rooms.size)
+
   run = Pipe { route: :riser(floor), bore: :wide, meters: riser_meters }
   along = @main_to(floor * @rooms_per_floor)
   :pipe(run, if floor + 1 < @floor_count() { :tee(along, @riser_to(floor + 1)) } else { along })
 }
 
 fn House.main_to(self, index: Int) -> Network {
+  proved require @has_route(:main(index))
+  claim @is_plumbed(result, index, @end_of_floor(index))
+
   run = Pipe { route: :main(index), bore: :standard, meters: main_meters }
   tail = @tail_to(index)
   goes_on = index + 1 < @rooms.size and @floor_of(index + 1) == @floor_of(index)

@@ -5,6 +5,8 @@
 import ./pipe { Pipe }
 import ./valve { Notch }
 
+part conservation
+
 // The pump gives this pressure against closed valves, and less as the flow rises.
 const pump_bar = 0.4
 const pump_conductance = 1500.0
@@ -27,6 +29,7 @@ type Onward = radiator(room: Size) | pipe(Pipe, Flow) | tee(Flow, Flow)
 
 // `notches` has the setting of each room's valve.
 pub fn solve(network: Network, notches: [Notch]) -> Flow {
+  claim identical(result.network(), network)
   claim every room, notch in notches {
     if notch == valve.closed { result.through(room) == 0 }
   }
@@ -40,6 +43,7 @@ pub fn solve(network: Network, notches: [Notch]) -> Flow {
 pub fn Flow.through(self, room: Int) -> Rate {
   // No radiator gets water that the pump didn't send.
   claim result <= @rate
+  claim result == @delivered_to(room)
 
   match @onward {
     :radiator(fed) => if fed == room { @rate } else { 0 }
@@ -71,7 +75,7 @@ pub proof fn shown_rates_add_up(inflow: Rate, first: Rate, second: Rate) {
 
 fn share(network: Network, notches: [Notch], rate: Rate) -> Flow {
   proved require rate == 0 or is_open(network, notches)
-  claim result.rate == rate
+  claim result.rate == rate and identical(result.network(), network)
   claim every room, notch in notches {
     if notch == valve.closed { result.through(room) == 0 }
   }

@@ -1,0 +1,79 @@
+// Proves that the radiators of any network get all of its water between them.
+part of network
+
+// The room of each radiator, in order.
+pub spec fn Network.radiators(self) -> [Int] {
+  match self {
+    :radiator(room) => [Int(room)]
+    :pipe(_, beyond) => beyond.radiators()
+    :tee(first, second) => first.radiators() + second.radiators()
+  }
+}
+
+pub spec fn Network.radiator_count(self) -> Int {
+  claim result >= 1
+
+  match self {
+    :radiator(_) => 1
+    :pipe(_, beyond) => beyond.radiator_count()
+    :tee(first, second) => first.radiator_count() + second.radiator_count()
+  }
+}
+
+// The network that the water is flowing through.
+pub spec fn Flow.network(self) -> Network {
+  match @onward {
+    :radiator(room) => :radiator(room)
+    :pipe(run, beyond) => :pipe(run, beyond.network())
+    :tee(first, second) => :tee(first.network(), second.network())
+  }
+}
+
+spec fn Flow.delivered_to(self, room: Int) -> Int {
+  claim if not @network().radiators().has(room) { result == 0 }
+
+  match @onward {
+    :radiator(fed) => if fed == room { @rate } else { 0 }
+    :pipe(_, beyond) => beyond.delivered_to(room)
+    :tee(first, second) => first.delivered_to(room) + second.delivered_to(room)
+  }
+}
+
+// The sum of `through` over some rooms.
+pub spec fn Flow.total_through(self, rooms: [Int]) -> Int { rooms.sum(room => @delivered_to(room)) }
+
+pub spec fn Network.feeds_no_room_twice(self) -> Bool {
+  match self {
+    :radiator(_) => true
+    :pipe(_, beyond) => beyond.feeds_no_room_twice()
+    :tee(first, second) => first.feeds_no_room_twice()
+      and second.feeds_no_room_twice()
+      and (every room in first.radiators() { not second.radiators().has(room) })
+  }
+}
+
+pub proof fn radiators_take_it_all(flow: Flow) {
+  require flow.network().feeds_no_room_twice()
+
+  claim flow.rate == flow.total_through(flow.network().radiators())
+
+  branch_adds_up(flow, flow)
+}
+
+proof fn branch_adds_up(branch: Flow, whole: Flow) {
+  require branch.network().feeds_no_room_twice()
+  require every room in branch.network().radiators() {
+    whole.delivered_to(room) == branch.delivered_to(room)
+  }
+
+  claim branch.rate == whole.total_through(branch.network().radiators())
+
+  match branch.onward {
+    :radiator(_) => {}
+    :pipe(_, beyond) => branch_adds_up(beyond, whole)
+    :tee(first, second) => {
+      branch_adds_up(first, whole)
+      branch_adds_up(second, whole)
+    }
+  }
+}
