@@ -20,6 +20,34 @@ pub spec fn Network.radiator_count(self) -> Int {
   }
 }
 
+pub spec fn Network.routes(self) -> [Route] {
+  match self {
+    :radiator(_) => []
+    :pipe(run, beyond) => [run.route] + beyond.routes()
+    :tee(first, second) => first.routes() + second.routes()
+  }
+}
+
+// Each pipe, with the sum of what the radiators beyond it get.
+pub spec fn Network.loads(self, flow: Flow) -> [(Route, Int)] {
+  claim result.map(load => load.0) == @routes()
+
+  match self {
+    :radiator(_) => []
+    :pipe(run, beyond) => [(run.route, flow.total_through(beyond.radiators()))] + beyond.loads(flow)
+    :tee(first, second) => first.loads(flow) + second.loads(flow)
+  }
+}
+
+// What `pipes` gives, with each pipe known by its route.
+pub spec fn Flow.route_rates(self) -> [(Route, Int)] {
+  match @onward {
+    :radiator(_) => []
+    :pipe(run, beyond) => [(run.route, Int(@rate))] + beyond.route_rates()
+    :tee(first, second) => first.route_rates() + second.route_rates()
+  }
+}
+
 // The network that the water is flowing through.
 pub spec fn Flow.network(self) -> Network {
   match @onward {
@@ -56,6 +84,7 @@ pub proof fn radiators_take_it_all(flow: Flow) {
   require flow.network().feeds_no_room_twice()
 
   claim flow.rate == flow.total_through(flow.network().radiators())
+  claim flow.route_rates() == flow.network().loads(flow)
 
   branch_adds_up(flow, flow)
 }
@@ -67,6 +96,7 @@ proof fn branch_adds_up(branch: Flow, whole: Flow) {
   }
 
   claim branch.rate == whole.total_through(branch.network().radiators())
+  claim branch.route_rates() == branch.network().loads(whole)
 
   match branch.onward {
     :radiator(_) => {}

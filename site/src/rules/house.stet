@@ -39,10 +39,18 @@ pub fn House.flow(self, notches: [Notch]) -> Flow {
   claim result.network().radiators() == range_list(0, @rooms.size)
   claim result.total_through(range_list(0, @rooms.size)) == result.rate
 
+  // Every pipe is there once, and carries just what the radiators beyond it get.
+  claim every route: Route {
+    result.route_rates().map(it => it.0).count_of(route) == if @has_route(route) { 1 } else { 0 }
+  }
+
+  claim every load in result.route_rates() { load.1 == @drawn_through(load.0, result) }
+
   pipework = @riser_to(0)
   solved = network.solve(pipework, notches)
   proof feeds_each_room_once(self, pipework, 0, @rooms.size)
   proof network.radiators_take_it_all(solved)
+  proof loads_follow_routes(self, pipework, 0, @rooms.size, solved)
   solved
 }
 
@@ -99,6 +107,10 @@ pub fn House.lowest_water(self, flow: Flow) -> Water? {
 fn House.riser_to(self, floor: Int) -> Network {
   proved require @has_route(:riser(floor))
   claim @is_plumbed(result, floor * @rooms_per_floor, @rooms.size)
+  claim every route: Route {
+    is_beyond = @has_route(route) and @rooms_beyond(route).0 >= floor * @rooms_per_floor
+    result.routes().count_of(route) == if is_beyond { 1 } else { 0 }
+  }
 
   run = Pipe { route: :riser(floor), bore: :wide, meters: riser_meters }
   along = @main_to(floor * @rooms_per_floor)
@@ -108,6 +120,10 @@ fn House.riser_to(self, floor: Int) -> Network {
 fn House.main_to(self, index: Int) -> Network {
   proved require @has_route(:main(index))
   claim @is_plumbed(result, index, @end_of_floor(index))
+  claim every route: Route {
+    is_beyond = route is not :riser(_) and index <= @rooms_beyond(route).0 < @end_of_floor(index)
+    result.routes().count_of(route) == if is_beyond { 1 } else { 0 }
+  }
 
   run = Pipe { route: :main(index), bore: :standard, meters: main_meters }
   tail = @tail_to(index)

@@ -2,7 +2,7 @@
 //
 // Every part passes its conductance times the square root of the pressure across it. So any branch
 // behaves as a single part does, and the network is solved directly, with no iteration.
-import ./pipe { Pipe }
+import ./pipe { Pipe, Route }
 import ./valve { Notch }
 
 part conservation
@@ -54,6 +54,8 @@ pub fn Flow.through(self, room: Int) -> Rate {
 
 // Every pipe from here on, with the rate through it.
 pub fn Flow.pipes(self) -> List<(Pipe, Rate)> {
+  claim result.map(((run, rate)) => (run.route, Int(rate))) == @route_rates()
+
   match @onward {
     :radiator(_) => []
     :pipe(run, beyond) => [(run, @rate)] + beyond.pipes()

@@ -9,6 +9,12 @@ pub spec fn House.has_route(self, route: Route) -> Bool {
   }
 }
 
+// The water that the radiators beyond a pipe get between them.
+pub spec fn House.drawn_through(self, route: Route, flow: Flow) -> Int {
+  (from, to) = @rooms_beyond(route)
+  flow.total_through(range_list(from, to))
+}
+
 // A pipe feeds the rooms from the first of these numbers up to, but not including, the second.
 spec fn House.rooms_beyond(self, route: Route) -> (Int, Int) {
   match route {
@@ -50,6 +56,25 @@ proof fn feeds_each_room_once(home: House, branch: Network, from: Int, to: Int) 
       feeds_each_room_once(home, first, from, middle)
       feeds_each_room_once(home, second, middle, to)
       range_list_join(from, middle, to)
+    }
+  }
+}
+
+proof fn loads_follow_routes(home: House, branch: Network, from: Int, to: Int, flow: Flow) {
+  require home.is_plumbed(branch, from, to)
+
+  claim every load in branch.loads(flow) { load.1 == home.drawn_through(load.0, flow) }
+
+  match branch {
+    :radiator(_) => {}
+    :pipe(_, beyond) => {
+      feeds_each_room_once(home, beyond, from, to)
+      loads_follow_routes(home, beyond, from, to, flow)
+    }
+    :tee(first, second) => {
+      middle = from + first.radiator_count()
+      loads_follow_routes(home, first, from, middle, flow)
+      loads_follow_routes(home, second, middle, to, flow)
     }
   }
 }
