@@ -36,7 +36,9 @@ pub view Scene() {
           />
         </g>
       }
-      if @shows_flow { <FlowLabels home={home} flow={session.flow}/> }
+      if @shows_flow {
+        <FlowLabels home={home} notches={session.settings.notches}/>
+      }
     </svg>
     <label class="flow-switch">
       <input type="checkbox" role="switch" checked={edit @shows_flow}/>"Show flows"

@@ -34,3 +34,17 @@ test "the starved radiator fades from hot to cold, and its water crawls" {
   dots = css(".supply.bore-microbore + .current")
   expect tab.attribute(dots, "style") == "animation-duration: 2.12s;"
 }
+
+test "each figure is drawn on its own pipe" {
+  tab = open_tab("/")
+  tab.click("Show flows")
+
+  // The risers, the mains under each floor, and the radiators on each floor.
+  for (place, liters) in [
+    ("126 461", "775"), ("177 367", "350"),
+    ("236 461", "425"), ("516 461", "178"), ("236 273", "350"), ("516 273", "27"),
+    ("374 389", "247"), ("654 389", "178"), ("374 201", "322"), ("654 201", "27"),
+  ] {
+    expect text(tab, `.flow-label[transform="translate(` + place + `)"]`) == liters
+  }
+}
