@@ -1,6 +1,5 @@
-import ./call_out
-import ./house { Water }
-import ./progress { Address, Progress }
+import ./progress
+import ./samples { AnyHouse }
 import ./thermometers { Side, Spot }
 
 fn follow(edit work: Job, step: Advice) {
@@ -15,11 +14,8 @@ fn follow(edit work: Job, step: Advice) {
   }
 }
 
-fn expect_good_advice(address: Address, number: call_out.Number, notches: [Notch], water: Water) {
-  var visit = Progress { address, call_out_number: number }.job().visit
-  visit.as_found = house.Settings { notches: notches[..visit.home.rooms.size], water }
-
-  var work = Job(visit)
+fn expect_good_advice(sample: AnyHouse) {
+  var work = Job(sample.visit())
   for _ in 0..20_000 {
     step = next_step(work)
     if step == :hand_over { break }
@@ -30,16 +26,16 @@ fn expect_good_advice(address: Address, number: call_out.Number, notches: [Notch
   expect progress.award_for(work) == :flawless
 }
 
-test "following the advice earns a star, from any settings in any house" (
-  address: Address,
-  number: call_out.Number,
-  notches: [Notch; 9],
-  water: Water,
-) {
+test "following the advice earns a star, from any settings in any house" (sample: AnyHouse) {
   set_time_limit(5m)
-  expect_good_advice(address, number, notches, water)
+  expect_good_advice(sample)
 }
 
 test "a cold room isn't throttled, even when it takes the most water for its needs" {
-  expect_good_advice(:call_out, 30, [0, 0, 0, 7, 0, 3, 6, 0, 0], 30)
+  expect_good_advice(AnyHouse {
+    address: :call_out,
+    number: 30,
+    notches: [0, 0, 0, 7, 0, 3, 6, 0, 0],
+    water: 30,
+  })
 }

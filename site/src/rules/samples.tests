@@ -1,6 +1,19 @@
-// Small houses for the tests of the rules.
-import ./house { House }
+// Houses for the tests of the rules.
+import ./call_out
+import ./house { House, Settings, Water }
+import ./progress { Address, Progress }
 import ./room { Room }
+import ./valve { Notch }
+import ./visits { Visit }
+
+// Any house that the page can show, with any settings. The largest has nine rooms.
+pub data AnyHouse { address: Address, number: call_out.Number, notches: [Notch; 9], water: Water }
+
+pub fn AnyHouse.visit(self) -> Visit {
+  var visit = Progress { address: @address, call_out_number: @number }.job().visit
+  visit.as_found = Settings { notches: @notches[..visit.home.rooms.size], water: @water }
+  visit
+}
 
 const living = Room { name: "Living room", kind: :living, heat_loss: 900, catalog_watts: 4200 }
 const study = Room { name: "Study", kind: :study, heat_loss: 500, catalog_watts: 2200 }
