@@ -36,7 +36,10 @@ pub type Job {
       if made.minute < old @minute() { @adjustments.get(index) == made }
     }
   }
-  claim every method { @past.size >= old @past.size }
+  // Only waiting moves the clock or the readings, so nothing else can hurry a house to rest.
+  claim every method except [wait_a_step] {
+    identical(@now, old @now) and identical(@past, old @past)
+  }
 
 spec fn judged_air(home: House, settings: Settings, index: Size) -> F64 {
   home.settled_air(index, home.flow(settings.notches), settings.water)
@@ -123,6 +126,20 @@ pub fn Job.set_water(edit self, water: Water) {
 pub fn Job.toggle_clip(edit self, spot: Spot) { @kit.toggle(spot, @past.size) }
 
 pub fn Job.wait_a_step(edit self) {
+  spec stepped = old temperatures.after_step(
+    @visit.home,
+    @visit.home.flow(@settings.notches),
+    @settings.water,
+    @now,
+  )
+  claim @past.size == old @past.size + 1
+
+  // The house comes to rest just when the simulation has brought it nearly there.
+  claim identical(
+    @now,
+    if temperatures.are_nearly_there(stepped, @settled) { @settled } else { stepped },
+  )
+
   next = temperatures.after_step(@visit.home, @flow(), @settings.water, @now)
   @past.push(@now)
 

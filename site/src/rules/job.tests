@@ -1,6 +1,10 @@
-type CottageRoom = Int where 0 <= it <= 3
+import ./samples { AnyHouse }
+import ./thermometers { Side }
+
+// This wraps round in a smaller house.
+type AnyRoom = Int where 0 <= it <= 8
 type Steps = Int where 0 <= it <= 80
-type Act = turn(CottageRoom, Notch) | set_water(Water) | wait(Steps)
+type Act = turn(AnyRoom, Notch) | set_water(Water) | clip(AnyRoom, Side) | wait(Steps)
 
 fn settle(edit job: Job) {
   for _ in 0..12 * 60 / step_minutes {
@@ -11,12 +15,14 @@ fn settle(edit job: Job) {
   panic("the house didn't settle in twelve hours")
 }
 
-fn cottage_after(acts: [Act]) -> Job {
-  var job = Job(visits.cottage())
+fn after(visit: Visit, acts: [Act]) -> Job {
+  var job = Job(visit)
+  room_count = visit.home.rooms.size
   for act in acts {
     match act {
-      :turn(room, notch) => job.turn_valve(room, notch)
+      :turn(room, notch) => job.turn_valve(room % room_count, notch)
       :set_water(water) => job.set_water(water)
+      :clip(room, side) => job.toggle_clip(Spot { room: room % room_count, side })
       :wait(steps) => for _ in 0..steps { job.wait_a_step() }
     }
   }
@@ -24,12 +30,16 @@ fn cottage_after(acts: [Act]) -> Job {
   job
 }
 
+fn cottage_after(acts: [Act]) -> Job { after(visits.cottage(), acts) }
+
 fn marks(job: Job) -> List<Bool> { job.adjustments.map(it => it.was_early) }
 
 test "whatever was done, the rooms come to rest at the temperatures that are judged" (
+  sample: AnyHouse,
   acts: List<Act>,
 ) {
-  var job = cottage_after(acts)
+  set_time_limit(2m)
+  var job = after(sample.visit(), acts)
   settle(edit job)
   for index, reading in job.now {
     expect reading.air == job.visit.home.settled_air(index, job.flow(), job.settings.water)
@@ -39,8 +49,12 @@ test "whatever was done, the rooms come to rest at the temperatures that are jud
   expect job.is_settled()
 }
 
-test "the log leads from the settings that were found to those that were left" (acts: List<Act>) {
-  job = cottage_after(acts)
+test "the log leads from the settings that were found to those that were left" (
+  sample: AnyHouse,
+  acts: List<Act>,
+) {
+  set_time_limit(2m)
+  job = after(sample.visit(), acts)
   var settings = copy job.visit.as_found
   for change in job.adjustments {
     expect change.from != change.to
@@ -94,5 +108,54 @@ test "a house isn't called settled while a room still has a tenth of a degree to
   settle(edit job)
   for index, reading in job.past[job.past.size - 1] {
     expect reading.air.is_near(job.now[index].air, 0.1)
+  }
+}
+
+test "a room's air or either of its pipes is enough to keep a house from settling" {
+  goal = Reading { air: 20.0, inlet: 40.0, outlet: 35.0, watts: 500.0 }
+  (gap, is_near) = each((0.04, true), (-0.04, true), (0.06, false), (-0.06, false))
+  off = each(
+    Reading { ..goal, air: 20.0 + gap },
+    Reading { ..goal, inlet: 40.0 + gap },
+    Reading { ..goal, outlet: 35.0 + gap },
+  )
+  expect temperatures.have_reached([off, goal], [goal, goal]) == is_near
+  expect temperatures.have_reached([goal, off], [goal, goal]) == is_near
+}
+
+// A job skips the last sliver, which would hide a simulation that was heading somewhere else.
+test "left to itself, the simulation ends up at the settled readings" (
+  sample: AnyHouse,
+  acts: List<Act>,
+) {
+  set_time_limit(2m)
+  job = after(sample.visit(), acts)
+  flow = job.flow()
+  var readings = copy job.now
+  for _ in 0..24 * 60 / step_minutes {
+    readings = temperatures.after_step(job.visit.home, flow, job.settings.water, readings)
+  }
+
+  for index, reading in readings {
+    goal = job.settled[index]
+    expect reading.air.is_near(goal.air, 0.001)
+    for side in Side.all { expect reading.on(side).is_near(goal.on(side), 0.001) }
+
+    // A closed valve passes no heat either, so its pipes end up as cold as the room.
+    if job.settings.notches[index] == 0 {
+      expect (goal.inlet, goal.outlet, goal.watts) == (goal.air, goal.air, 0.0)
+    }
+  }
+}
+
+test "however little a valve changed, going straight on to another is too early" (
+  sample: AnyHouse,
+) {
+  set_time_limit(2m)
+  visit = sample.visit()
+  nudged = visit.as_found.notches.map(notch => Notch(if notch == 0 { 1 } else { notch - 1 }))
+  for room, notch in nudged {
+    next = (room + 1) % nudged.size
+    expect marks(after(visit, [:turn(room, notch), :turn(next, nudged[next])])) == [false, true]
   }
 }

@@ -43,7 +43,19 @@ pub fn after_step(home: House, flow: Flow, water: Water, now: [Reading]) -> List
   )
 }
 
+// Every room, and both of its pipes, are within a twentieth of a degree of where they're heading.
+pub spec fn are_nearly_there(now: [Reading], goals: [Reading]) -> Bool {
+  every index, reading in now {
+    goals.get(index) is some(goal)
+      and reading.air.is_near(goal.air, 0.05)
+      and reading.inlet.is_near(goal.inlet, 0.05)
+      and reading.outlet.is_near(goal.outlet, 0.05)
+  }
+}
+
 pub fn have_reached(now: [Reading], goals: [Reading]) -> Bool {
+  claim result == are_nearly_there(now, goals)
+
   for index, reading in now {
     if not reading.is_near(goals[index]) { return false }
   }
