@@ -91,3 +91,13 @@ test "of the bakery's three cold rooms, the loft isn't counted against the train
   expect text(tab, ".room-table .danger") == "Short of water | Short of water"
   expect text(tab, ".lowest .note") == "Undersized radiators aren't counted."
 }
+
+test "water that no balance could work with is blamed, and not the trainee's valves" {
+  tab = open_tab("/")
+  visit_house(tab, 2)
+  click_times(tab, "Cooler water", 24)
+  tab.click("Hand over")
+  expect cells(tab, ".room-table", 5) == "20° | 21° | 21° | 22° | 20° | 19°"
+  expect cells(tab, ".room-table", 6)
+    == "Water too cool | ".repeat(4) + "Left shut off | Water too cool"
+}

@@ -35,6 +35,9 @@ pub fn Progress.note(edit self, move: Move) { diary.write(edit @here().moves, mo
 pub fn Progress.start_over(edit self) { @here().moves.clear() }
 
 pub fn Progress.take_next_call_out(edit self) {
+  // A new house starts with none of the last one's work, and has to earn its own award.
+  claim @record_at(:call_out).moves.is_empty() and @record_at(:call_out).award == :unearned
+
   @address = :call_out
   @call_out_number = @call_out_number % call_out.last_number + 1
   @records[:call_out] = Record {}
