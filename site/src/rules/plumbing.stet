@@ -55,7 +55,6 @@ proof fn feeds_each_room_once(home: House, branch: Network, from: Int, to: Int) 
       middle = from + first.radiator_count()
       feeds_each_room_once(home, first, from, middle)
       feeds_each_room_once(home, second, middle, to)
-      range_list_join(from, middle, to)
     }
   }
 }

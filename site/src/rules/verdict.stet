@@ -86,7 +86,7 @@ pub proof fn lowest_water_agrees_with_verdict(visit: Visit, settings: Settings) 
 // Whether the trainee could have put this right.
 pub fn Finding.is_fault(self) -> Bool {
   // The debrief counts the faults, and the foreman acts on them.
-  claim if self == :undersized { not result }
+  claim result == (self != :warm and self != :undersized)
 
   match self {
     :warm | :undersized => false
