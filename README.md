@@ -25,17 +25,63 @@ radiators' sizes, and "Show flows" labels every pipe. Your work is kept in the b
 
 ## The rules that it keeps
 
-| Rule | Proved | Only tested |
-|-|-|-|
-| What flows into a junction flows out | It does so exactly, in whole mL/h. Rounded to the whole L/h that the page shows, the figures agree within 1 L/h | That water divides as the pressures require, so throttling one radiator feeds the others |
-| Valves move in whole notches, and a closed one passes nothing | A notch is a whole number from 0 to 8, by its type. No water goes through a radiator at notch 0 | That a press moves one notch, and that an open valve passes something |
-| Success is judged on settled temperatures | A job succeeds just when the water meets the goal, no valve is closed, and every room settles warm or has an undersized radiator. Waiting changes nothing that's judged | Working out where a room settles, that the simulation ends up there, and that the goal can be reached |
-| An undersized radiator is never blamed on the balancing | Its room is never found short of water, and being cold can't fail the job while its valve is open at all | Deciding which radiators are undersized, and that the goal doesn't rely on starving one |
-| The debrief has the lowest water that the valves allow | That water warms every room with a big enough radiator, and nothing cooler on the dial does. There's none only if nothing on the dial does | The settled temperatures behind it |
-| Early adjustments are marked | A new adjustment is marked just when the house hasn't settled, and later clicks don't change its mark | Deciding when the house has settled |
+The proofs hold for any house and any settings.
 
-All that the page draws, saving, the foreman's tips, the call-outs and the electricity figures are
-only tested.
+**What flows into a junction flows out.**
+- Proved: It does so exactly, in whole mL/h. Every room is fed once, the radiators' flows add up to
+  the pump's, and each pipe carries just what the radiators beyond it get. "Show flows" is given one
+  figure for each pipe, in whole L/h, and those agree within 1 L/h at every junction.
+- Only tested: How much the pump sends, and that it divides as the pressures require, so throttling
+  one radiator feeds the others.
+
+**Valves move in whole notches, and a closed one passes nothing.**
+- Proved: No water goes through a radiator at notch 0. Setting a valve or the dial moves no other
+  control, and waiting or clipping moves none.
+- By its type: A notch is a whole number from 0 to 8. A saved one is checked when it's read.
+- Only tested: That a press moves its valve one notch, and that an open valve passes something.
+
+**Success is judged on settled temperatures.**
+- Proved: A house is left cold just when a valve is closed, or a room with a big enough radiator
+  settles below its target. Otherwise it's balanced if the water meets the goal, and running hot if
+  it doesn't. Waiting changes nothing that's judged. A house that's called settled has just the room
+  temperatures that are judged.
+- Only tested: That the simulation does come to rest there, and that the goal can be reached. That
+  no fair balance beats the one behind the goal is tested on the cottage and two small flats alone.
+
+**An undersized radiator is never blamed on the balancing.**
+- Proved: While its valve is open at all, its room is found either warm or undersized. Neither counts
+  as a fault or makes it a cold house, whatever the water. No other room is found undersized.
+- Only tested: Working out the most that a radiator can give, and that the goal doesn't rely on
+  starving a small one.
+
+**The debrief has the lowest water that the valves allow.**
+- Proved: That water warms every room with a big enough radiator, and nothing cooler on the dial
+  does. There's none only if nothing on the dial does. The verdict agrees: cooler water leaves the
+  house cold, and that water doesn't unless a valve is closed.
+- Only tested: That all hotter water warms those rooms too.
+
+**Early adjustments are marked.**
+- Proved: A new adjustment is marked just when the house hasn't settled for the settings that it
+  has then. Waiting and clipping leave the marks alone. A mark goes only with its adjustment, if
+  that's taken back before any time passes. A job earns the star just when it's balanced and has no
+  mark, and a worse try doesn't lower an award. A wait brings the house to rest just when every room
+  and pipe gets within 0.05° of where it's heading.
+- Only tested: How the temperatures move from step to step, and that any turn of a valve unsettles a
+  settled house.
+
+### Where the proofs stop
+
+- They take the physics as it comes. Where a room settles (`Room.settled_air`), what a radiator can
+  give (`Room.most_watts`) and rounding to a tenth of a degree (`tenths`) are only tested, and a slip
+  in one would change the claims with the code.
+- They cover calls that return. It isn't proved that the page never panics, and some indexes and
+  ranges are checked at run time.
+- No claim says what a view draws, or which house and settings it passes to the rules. Page tests
+  read that back. Saving, the foreman's tips, the call-outs and the electricity figures are only
+  tested too.
+
+The tests of pressures and settling draw from all three set houses and the call-outs, with any
+settings.
 
 ## Where the brief was silent
 
@@ -45,7 +91,8 @@ only tested.
 - **Warm** means at or above the room's target, read to a tenth of a degree. A hot room doesn't fail
   a job.
 - **The goal** is one degree above the coolest water at which every room can have its share.
-- **Settled** means that every room and pipe is within 0.05° of where it's heading.
+- **Settled** means that every room and pipe is within 0.05° of where it's heading. That's looked at
+  after each five minutes, so even the smallest change needs a wait, unless it's undone at once.
 - **One adjustment** is a run of clicks on one control with no time between them. Going on to a second
   valve without waiting is too early. That costs the star, and not the job.
 - **The physics is simplified.** It's always -3° outside, pipes lose no heat, the pump has one speed,
@@ -55,7 +102,8 @@ only tested.
 ## The code
 
 In site/src, rules/ has the physics and the judging, with no vars or views. session.stet has the
-state, and scene/, charts/ and debrief/ draw it.
+state, and scene/, charts/ and debrief/ draw it. In rules/, conservation.stet and plumbing.stet hold
+only proofs.
 
 The page uses Stet's look, icons, tabs, dialogs and extra/data_table. The charts are drawn by hand,
 since this copy of Stet has no part for them. It leaves out toasts and tooltips, because a tip has to
