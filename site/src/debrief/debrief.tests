@@ -101,3 +101,18 @@ test "water that no balance could work with is blamed, and not the trainee's val
   expect cells(tab, ".room-table", 6)
     == "Water too cool | ".repeat(4) + "Left shut off | Water too cool"
 }
+
+test "shutting the undersized loft fails at any water, so there's no lowest water to show" {
+  tab = open_tab("/")
+  visit_house(tab, 3)
+  steps.balance_the_bakery(tab)
+  throttle(tab, "Loft", 4)
+  tab.click("Hand over")
+  expect text(tab, ".outcome h2") == "Someone will be cold tonight"
+  expect text(tab, ".figure, .lowest .note") == "None | A radiator is shut off."
+  expect text(tab, ".own dd") == "over 60°"
+
+  // The job card mustn't let him think that this meets the goal.
+  tab.click("Back to the valves")
+  expect text(tab, ".goal").starts_with("Leave every radiator on")
+}
