@@ -68,8 +68,8 @@ pub fn judge(visit: Visit, settings: Settings) -> Verdict {
   Verdict { outcome, findings }
 }
 
-// The debrief never names a lowest water that the verdict would contradict. With no valve closed, a
-// trainee who turns the dial to it leaves nobody cold, and one who goes below it does.
+// The debrief never names a lowest water that the verdict would contradict. A trainee who turns the
+// dial to it leaves nobody cold, and one who goes below it does.
 pub proof fn lowest_water_agrees_with_verdict(visit: Visit, settings: Settings) {
   require settings.notches.size == visit.home.rooms.size
 
@@ -77,7 +77,7 @@ pub proof fn lowest_water_agrees_with_verdict(visit: Visit, settings: Settings) 
   claim if judge(visit, settings) returns judged {
     if not (lowest is some(water) and settings.water >= water) {
       judged.outcome == :left_cold
-    } else if lowest == settings.water and not settings.notches.has(valve.closed) {
+    } else if lowest == settings.water {
       judged.outcome != :left_cold
     }
   }
