@@ -56,8 +56,8 @@ The proofs hold for any house and any settings.
 
 **The debrief has the lowest water that the valves allow.**
 - Proved: That water warms every room with a big enough radiator, and nothing cooler on the dial
-  does. There's none only if nothing on the dial does. The verdict agrees: cooler water leaves the
-  house cold, and that water doesn't unless a valve is closed.
+  does. There's none just when a valve is closed, or nothing on the dial does. The verdict agrees:
+  cooler water leaves the house cold, and that water doesn't.
 - Only tested: That all hotter water warms those rooms too.
 
 **Early adjustments are marked.**

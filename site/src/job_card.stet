@@ -11,7 +11,7 @@ pub view JobCard() {
   <section class="job-card">
     <p class="complaint">"“{visit.complaint}”"</p>
     <p class="goal">
-      "Warm every room whose radiator is big enough, with water at "
+      "Leave every radiator on. Warm every room whose radiator is big enough, with water at "
       <strong>"{visit.goal()}° or cooler"</strong>
       ". For a star, let each change settle before you make the next."
     </p>

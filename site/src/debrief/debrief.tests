@@ -62,6 +62,13 @@ test "a closed valve passes nothing, and no water is hot enough" {
     == "Kitchen | 0 | 0 L/h | 8.5° | 20° | Left shut off"
 }
 
+test "a valve that's barely open can leave no water hot enough, too" {
+  tab = open_tab("/")
+  throttle(tab, "Living room", 7)
+  tab.click("Hand over")
+  expect text(tab, ".figure, .lowest .note") == "None | Even 60° leaves a room cold."
+}
+
 test "handing over stops the clock, and Escape goes back to the job" {
   tab = open_tab("/")
   tab.click("1 hour")

@@ -6,18 +6,25 @@ import ../rules/valve { Notch }
 
 pub view LowestWater(work: Job) {
   home = work.visit.home
+  lowest = home.lowest_water(work.settings.notches)
 
   <section class="lowest">
     <div>
       <h3>"Lowest water your valves allow"</h3>
-      if home.lowest_water(work.flow()) is some(water) {
+      if lowest is some(water) {
         <p class="figure">"{water}°"</p>
       } else {
         <p class="figure">"None"</p>
-        <p class="note muted">"Even {house.hottest_water}° leaves a room cold."</p>
       }
-      if home.rooms.any(room => room.is_undersized()) {
-        <p class="note muted">"Undersized radiators aren't counted."</p>
+      if work.settings.notches.has(valve.closed) {
+        <p class="note muted">"A radiator is shut off."</p>
+      } else {
+        if lowest is none {
+          <p class="note muted">"Even {house.hottest_water}° leaves a room cold."</p>
+        }
+        if home.rooms.any(room => room.is_undersized()) {
+          <p class="note muted">"Undersized radiators aren't counted."</p>
+        }
       }
     </div>
     <dl class="comparison">
@@ -37,7 +44,7 @@ view Bar(label: Str, home: House, notches: [Notch], is_own: Bool = false) {
 
   <div class="entry" class.own={is_own}>
     <dt>{label}</dt>
-    if home.lowest_water(flow) is some(water) {
+    if home.lowest_water(notches) is some(water) {
       <dd>
         <span class="bar" style.width="{100 * water / house.hottest_water}%">"{water}°"</span>
       </dd>

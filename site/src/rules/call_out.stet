@@ -37,7 +37,7 @@ fn worth_a_visit(take home: House) -> Visit? {
   notches = List.filled(home.rooms.size, Notch(valve.wide_open))
   as_found = Settings { notches, water: best.water + 3 }
   flow = home.flow(notches)
-  if (try home.lowest_water(flow)) < best.water + least_saving { return none }
+  if (try home.lowest_water(notches)) < best.water + least_saving { return none }
 
   for index, cold in home.rooms {
     if not home.is_short(index, flow, as_found.water) { continue }

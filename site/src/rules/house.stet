@@ -90,13 +90,20 @@ pub fn House.is_warm(self, flow: Flow, water: Water) -> Bool {
   true
 }
 
-// The coolest water that leaves no room short, or none if even the hottest does.
-pub fn House.lowest_water(self, flow: Flow) -> Water? {
-  claim if result is some(lowest) { @warms_all_it_can(flow, lowest) }
-  claim every water in coolest_water..(result else hottest_water + 1) {
-    not @warms_all_it_can(flow, water)
+// The coolest water that leaves no room short. It's none if even the hottest does, or if a radiator
+// of any size is shut off.
+pub fn House.lowest_water(self, notches: [Notch]) -> Water? {
+  spec solved = @flow(notches)
+  claim if result is some(lowest) {
+    not notches.has(valve.closed) and @warms_all_it_can(solved, lowest)
   }
 
+  claim every water in coolest_water..(result else hottest_water + 1) {
+    notches.has(valve.closed) or not @warms_all_it_can(solved, water)
+  }
+
+  if notches.has(valve.closed) { return none }
+  flow = @flow(notches)
   for water in coolest_water..=hottest_water {
     if @is_warm(flow, water) { return water }
   }

@@ -16,19 +16,20 @@ test "rooms get less water the farther they are along a shared pipe" {
 }
 
 test "throttling the near radiators lets the water be cooler" {
-  open = flat.lowest_water(flat.flow([8, 8, 8])) else panic("the flat can be warmed")
-  balanced = flat.lowest_water(flat.flow([4, 4, 8])) else panic("the flat can be warmed")
+  open = flat.lowest_water([8, 8, 8]) else panic("the flat can be warmed")
+  balanced = flat.lowest_water([4, 4, 8]) else panic("the flat can be warmed")
   expect balanced < open
 }
 
 test "no water is hot enough for a room whose valve is closed" {
-  expect flat.lowest_water(flat.flow([8, 0, 8])) is none
+  expect not flat.is_warm(flat.flow([8, 0, 8]), hottest_water)
+  expect flat.lowest_water([8, 0, 8]) is none
 }
 
 test "an undersized radiator doesn't raise the lowest water" {
   home = flat_with_small_radiator
   flow = home.flow([4, 4, 8])
-  lowest = home.lowest_water(flow) else panic("the flat can be warmed")
+  lowest = home.lowest_water([4, 4, 8]) else panic("the flat can be warmed")
   expect lowest <= 45
   expect not home.rooms[1].is_warm_at(home.settled_air(1, flow, lowest))
 }
@@ -115,8 +116,9 @@ test "in any house, a notch down takes water from that radiator and from no othe
 test "in any house, all water from the lowest up warms the rooms" (sample: AnyHouse) {
   set_time_limit(2m)
   visit = sample.visit()
-  flow = visit.home.flow(visit.as_found.notches.map(notch => Notch(max(notch, 1))))
-  lowest = visit.home.lowest_water(flow) else hottest_water + 1
+  notches = visit.as_found.notches.map(notch => Notch(max(notch, 1)))
+  flow = visit.home.flow(notches)
+  lowest = visit.home.lowest_water(notches) else hottest_water + 1
   for water in coolest_water..=hottest_water {
     expect visit.home.is_warm(flow, water) == (water >= lowest)
   }

@@ -73,8 +73,8 @@ pub fn judge(visit: Visit, settings: Settings) -> Verdict {
 pub proof fn lowest_water_agrees_with_verdict(visit: Visit, settings: Settings) {
   require settings.notches.size == visit.home.rooms.size
 
-  spec lowest = visit.home.lowest_water(visit.home.flow(settings.notches))
-  claim if judge(visit, settings) returns judged {
+  claim if judge(visit, settings) returns judged
+      and visit.home.lowest_water(settings.notches) returns lowest {
     if not (lowest is some(water) and settings.water >= water) {
       judged.outcome == :left_cold
     } else if lowest == settings.water {
