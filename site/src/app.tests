@@ -177,3 +177,17 @@ test "a mark costs the star even after a long wait and a reload, until the job i
   tab.click("Back to the valves")
   expect text(tab, ".medal") == "★"
 }
+
+test "agreeing to start the cottage over doesn't wipe the house that another tab has gone to" {
+  (first, second) = (open_tab("/"), open_tab("/"))
+  for number in [2, 1] {
+    visit_house(first, number)
+    throttle(first, "Kitchen", 3)
+  }
+
+  first.click("Start over")
+  visit_house(second, 2)
+  wait(1s)
+  if first.is_visible("Discard") { first.click("Discard") }
+  expect text(second, "[aria-label=Kitchen] .notch") == "Valve 5"
+}
