@@ -1,5 +1,4 @@
 // What the customer wants, and what counts as done.
-import widgets/dialog
 import ./session
 import ./survey { Survey }
 
@@ -17,26 +16,15 @@ pub view JobCard() {
     </p>
     <div class="row">
       <button class="small" on.click={@shows_survey = true}>"Survey"</button>
-      <button
-        class="small"
-        disabled={not session.has_begun}
-        on.click={if await may_discard() { session.start_over() }}
-      >
+      <button class="small" disabled={not session.has_begun} on.click={session.start_over()}>
         "Start over"
       </button>
       if session.address == :call_out {
-        <button class="small" on.click={if await may_discard() { session.take_next_call_out() }}>
-          "New house"
-        </button>
+        <button class="small" on.click={session.ask_for_new_house()}>"New house"</button>
       }
     </div>
   </section>
   if @shows_survey {
     <Survey rooms={visit.home.rooms} on.close={@shows_survey = false}/>
   }
-}
-
-fn may_discard() -> Bool {
-  if not session.has_begun { return true }
-  await dialog.confirm("Discard your work on this house?", accept: "Discard", is_destructive: true)
 }

@@ -1,5 +1,6 @@
 // The page's state, and all that can change it.
 import storage
+import widgets/dialog
 import ./rules/diary { Move }
 import ./rules/house { Water }
 import ./rules/progress { Address, Award, Progress }
@@ -12,7 +13,7 @@ const step_time = 40ms
 
 type Wait = stopped | minutes(Int) | until_settled
 
-live saved = storage.slot("progress", Progress {}, on.outside_change: resume())
+live saved = storage.slot("progress", Progress {}, on.outside_change: follow_other_tab())
 
 pub var current = @saved.value.job()
 pub var is_debriefing = false
@@ -61,9 +62,18 @@ pub fn go_to(place: Address) {
   resume()
 }
 
-pub fn start_over() {
+pub action start_over() {
+  skip if running
+
+  if not await may_discard() { return }
   @saved.change(it => it.start_over())
   resume()
+}
+
+pub action ask_for_new_house() {
+  skip if running
+
+  if await may_discard() { take_next_call_out() }
 }
 
 pub fn take_next_call_out() {
@@ -71,9 +81,21 @@ pub fn take_next_call_out() {
   resume()
 }
 
+fn may_discard() -> Bool {
+  if not @has_begun { return true }
+  await dialog.confirm("Discard your work on this house?", accept: "Discard", is_destructive: true)
+}
+
 fn make(move: Move) {
   diary.perform(edit @current, move)
   @saved.change(it => it.note(move))
+}
+
+// A question that's still open is withdrawn, since it was about the work as it stood.
+fn follow_other_tab() {
+  start_over.stop()
+  ask_for_new_house.stop()
+  resume()
 }
 
 fn resume() {
