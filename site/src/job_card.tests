@@ -1,5 +1,6 @@
-import test_tabs { open_tab, wait }
-import ./steps { throttle, visit_house }
+import test_tabs { BrowserTab, open_tab, wait }
+import ./rules/call_out
+import ./steps { click_times, text, throttle, visit_house }
 
 with test_tabs
 
@@ -40,4 +41,41 @@ test "a yes discards no work that has changed in another tab since the question 
   asking.click("Start over")
   asking.click("Discard")
   expect asking.is_disabled("Start over")
+}
+
+fn hand_over_a_balanced_call_out(tab: BrowserTab) {
+  visit = call_out.visit(1)
+  visit_house(tab, 4)
+  for index, room in visit.home.rooms { throttle(tab, room.name, 8 - visit.best.notches[index]) }
+  click_times(tab, "Cooler water", 3)
+  tab.click("Hand over")
+}
+
+test "going on from a call-out asks first, since there's no way back to it" {
+  tab = open_tab("/")
+  hand_over_a_balanced_call_out(tab)
+  work = text(tab, ".medal, .room h3, .notch")
+  tab.click("Next house")
+  expect tab.is_visible("Discard")
+  tab.click("Cancel")
+  tab.click("Back to the valves")
+  tab.reload()
+  expect text(tab, ".medal, .room h3, .notch") == work
+
+  tab.click("Hand over")
+  tab.click("Next house")
+  tab.click("Discard")
+  expect text(tab, ".medal, .outcome") == "" and tab.is_disabled("Start over")
+}
+
+test "a new house asks first, even if an award is all that would go" {
+  tab = open_tab("/")
+  hand_over_a_balanced_call_out(tab)
+  tab.click("Back to the valves")
+  tab.click("Start over")
+  tab.click("Discard")
+  tab.click("New house")
+  expect tab.is_visible("Discard")
+  tab.click("Cancel")
+  expect text(tab, ".medal") == "✓"
 }
