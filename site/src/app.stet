@@ -13,6 +13,13 @@ import ./toolbar { Toolbar }
 // Whichever handler calls `earn`, it passes an award that the rules have just given.
 claim before progress.Progress.earn(_, award) { progress.award_for returned award }
 
+// Whichever button leads there, work or an award is discarded only if the trainee has said yes.
+claim before progress.Progress.start_over(_) { dialog.confirm returned true }
+
+claim before progress.Progress.take_next_call_out(_) {
+  dialog.confirm returned true or progress.Record.is_blank returned true
+}
+
 view Page() {
   <div class="app">
     <header class="masthead">

@@ -18,6 +18,13 @@ pub type Award = unearned | balanced | flawless
 
 pub data Record { moves: List<Move> = [], award: Award = :unearned }
 
+pub fn Record.is_blank(self) -> Bool {
+  // The page discards a blank record without asking.
+  claim if result { @moves.is_empty() and @award == :unearned }
+
+  self == Record {}
+}
+
 pub data Progress {
   address: Address = :cottage,
   call_out_number: call_out.Number = 1,
