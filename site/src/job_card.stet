@@ -20,7 +20,7 @@ pub view JobCard() {
         "Start over"
       </button>
       if session.address == :call_out {
-        <button class="small" on.click={session.ask_for_new_house()}>"New house"</button>
+        <button class="small" on.click={session.take_next_call_out()}>"New house"</button>
       }
     </div>
   </section>

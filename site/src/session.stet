@@ -65,25 +65,29 @@ pub fn go_to(place: Address) {
 pub action start_over() {
   skip if running
 
-  if not await may_discard() { return }
+  if not await may_discard("You keep any award that it has earned.") { return }
   @saved.change(it => it.start_over())
   resume()
 }
 
-pub action ask_for_new_house() {
+pub action take_next_call_out() {
   skip if running
 
-  if await may_discard() { take_next_call_out() }
-}
+  if not @saved.value.record_at(:call_out).is_blank() {
+    if not await may_discard("You can't come back to it, and any award goes with it.") { return }
+  }
 
-pub fn take_next_call_out() {
   @saved.change(it => it.take_next_call_out())
   resume()
 }
 
-fn may_discard() -> Bool {
-  if not @has_begun { return true }
-  await dialog.confirm("Discard your work on this house?", accept: "Discard", is_destructive: true)
+fn may_discard(detail: Str) -> Bool {
+  await dialog.confirm(
+    "Discard your work on this house?",
+    detail: detail,
+    accept: "Discard",
+    is_destructive: true,
+  )
 }
 
 fn make(move: Move) {
@@ -94,7 +98,7 @@ fn make(move: Move) {
 // A question that's still open is withdrawn, since it was about the work as it stood.
 fn follow_other_tab() {
   start_over.stop()
-  ask_for_new_house.stop()
+  take_next_call_out.stop()
   resume()
 }
 
