@@ -1,3 +1,4 @@
+import ./job { Job }
 import ./verdict { judge }
 
 test "a call-out starts cold, and can be put right at any water that the trainee is blamed for" (
@@ -14,6 +15,22 @@ test "a call-out starts cold, and can be put right at any water that the trainee
 
 test "the customer complains of a nursery at 16.8°, and not of a living room at 20.8°" {
   expect visit(8).complaint.contains("coats in the nursery.")
+}
+
+test "the room that's complained of is starved, and no starved room is farther below its target" (
+  number: Number,
+) {
+  set_time_limit(2m)
+  work = Job(visit(number))
+  (rooms, findings) = (work.visit.home.rooms, work.verdict().findings)
+  named = rooms.find_where(it => work.visit.complaint.contains("the {it.name.lower_ascii()}."))
+    else panic("a complaint names a room")
+  shortfalls = List.filled_by(rooms.size, index => F64(rooms[index].target()) - work.now[index].air)
+
+  expect findings[named] == :starved
+  for index, finding in findings {
+    if finding == :starved { expect shortfalls[index] <= shortfalls[named] }
+  }
 }
 
 test "call-outs vary in size, and some have an undersized radiator" {
