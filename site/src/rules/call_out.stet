@@ -36,16 +36,20 @@ fn worth_a_visit(take home: House) -> Visit? {
 
   notches = List.filled(home.rooms.size, Notch(valve.wide_open))
   as_found = Settings { notches, water: best.water + 3 }
-  flow = home.flow(notches)
   if (try home.lowest_water(notches)) < best.water + least_saving { return none }
 
-  for index, cold in home.rooms {
-    if not home.is_short(index, flow, as_found.water) { continue }
-    complaint = "We have to wear coats in the {cold.name.lower_ascii()}. Is the heat pump broken?"
-    return Visit { complaint, home, as_found, best }
-  }
+  name = home.rooms[try most_starved(home, as_found)].name.lower_ascii()
+  complaint = "We have to wear coats in the {name}. Is the heat pump broken?"
+  Visit { complaint, home, as_found, best }
+}
 
-  none
+// Of the rooms that balancing could warm, the one that's farthest below its target.
+fn most_starved(home: House, settings: Settings) -> Int? {
+  (flow, water) = (home.flow(settings.notches), settings.water)
+  List
+    .filled_by(home.rooms.size, index => Int(index))
+    .filter(index => home.is_short(index, flow, water))
+    .min_by(index => home.settled_air(index, flow, water) - F64(home.rooms[index].target()))
 }
 
 fn invent_house(edit dice: random.Rng) -> House {
