@@ -1,4 +1,4 @@
-import test_tabs { css, open_tab, wait }
+import test_tabs { BrowserTab, css, open_tab, wait }
 import ./steps { click_times, settle, text, throttle }
 
 with test_tabs
@@ -79,4 +79,20 @@ test "each press moves its own valve by one notch, and nothing else" {
       expect text(tab, ".water") == "54°"
     }
   }
+}
+
+test "in a narrow window, Shift+Tab doesn't leave the nursery's valve under the toolbar" {
+  set_time_limit(2m)
+  tab = open_tab("/")
+  tab.resize(600, 700)
+  steps.visit_house(tab, 3)
+  tab.focus("Thermometer on the Loft return pipe")
+  for _ in 0..8 { tab.press("shift+tab") }
+  expect tab.is_focused("Close the Nursery valve a notch")
+  expect not covers_the_focus(tab)
+}
+
+fn covers_the_focus(tab: BrowserTab) -> Bool {
+  (bar, control) = (tab.bounding_box(css(".toolbar")), tab.bounding_box(css(":focus")))
+  bar.y < control.y + control.height / 2.0 < bar.y + bar.height
 }
