@@ -92,6 +92,20 @@ test "in a narrow window, Shift+Tab doesn't leave the nursery's valve under the 
   expect not covers_the_focus(tab)
 }
 
+test "in a window of any shape, the toolbar covers no control that the keyboard goes back to" {
+  set_time_limit(3m)
+  (width, height) = each((320, 570), (390, 740), (730, 400), (1000, 500), (1400, 450))
+  tab = open_tab("/")
+  tab.resize(width, height)
+  steps.visit_house(tab, 3)
+  tab.focus("Survey")
+  tab.press("shift+tab")
+  while not tab.is_focused("Hand over") {
+    expect not covers_the_focus(tab)
+    tab.press("shift+tab")
+  }
+}
+
 fn covers_the_focus(tab: BrowserTab) -> Bool {
   (bar, control) = (tab.bounding_box(css(".toolbar")), tab.bounding_box(css(":focus")))
   bar.y < control.y + control.height / 2.0 < bar.y + bar.height
