@@ -37,13 +37,33 @@ pub fn Progress.job(self) -> Job { diary.replay(@visit(), @record_at(@address).m
 
 pub fn Progress.record_at(self, address: Address) -> Record { @records.get(address) else Record {} }
 
-pub fn Progress.note(edit self, move: Move) { diary.write(edit @here().moves, move) }
+// Every other house has the work and the award that it had.
+spec fn Progress.differs_only_at(self, was: Progress, changed: Address) -> Bool {
+  (changed == :call_out or @call_out_number == was.call_out_number)
+    and (every other: Address {
+      other == changed or @record_at(other) == was.record_at(other)
+    })
+}
 
-pub fn Progress.start_over(edit self) { @here().moves.clear() }
+pub fn Progress.note(edit self, move: Move) {
+  claim @differs_only_at(old self, old @address)
+  claim @record_at(@address).award == old @record_at(@address).award
+
+  diary.write(edit @here().moves, move)
+}
+
+pub fn Progress.start_over(edit self) {
+  claim @differs_only_at(old self, old @address)
+  claim @record_at(@address).moves.is_empty()
+  claim @record_at(@address).award == old @record_at(@address).award
+
+  @here().moves.clear()
+}
 
 pub fn Progress.take_next_call_out(edit self) {
   // A new house starts with none of the last one's work, and has to earn its own award.
   claim @record_at(:call_out).moves.is_empty() and @record_at(:call_out).award == :unearned
+  claim @differs_only_at(old self, :call_out)
 
   @address = :call_out
   @call_out_number = @call_out_number % call_out.last_number + 1
@@ -55,9 +75,7 @@ pub fn Progress.earn(edit self, award: Award) {
   spec earned = old @record_at(@address).award
   claim @record_at(@address).award
     == if earned == :flawless or award == :unearned { earned } else { award }
-  claim every other: Address {
-    other == old @address or @record_at(other) == (old self).record_at(other)
-  }
+  claim @differs_only_at(old self, old @address)
 
   edit record = @here()
   if Int(award) > Int(record.award) { record.award = award }
