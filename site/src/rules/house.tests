@@ -54,6 +54,30 @@ test "no setting of the cottage's valves beats the best that the search finds" {
   }
 }
 
+test "in any house, opening any of the best valves a notch allows no cooler water fairly" (
+  sample: AnyHouse,
+) {
+  set_time_limit(3m)
+  visit = sample.visit()
+  (home, best) = (visit.home, visit.best)
+  for opened in 0..(1 << home.rooms.size) {
+    flow = home.flow(
+      List.filled_by(
+        home.rooms.size,
+        index => Notch(min(best.notches[index] + ((opened >> index) & 1), 8)),
+      )
+    )
+    var is_fair = true
+    for index, heated in home.rooms {
+      if heated.is_undersized() and flow.through(index) < heated.most_watts() * 108 {
+        is_fair = false
+      }
+    }
+
+    expect not (is_fair and home.is_warm(flow, best.water - 1))
+  }
+}
+
 // The Darcy-Weisbach loss out and back, written apart from the solver and its conductances.
 fn bar_lost(rate: Int, inside_mm: F64, meters: Int) -> F64 {
   meters_a_second = F64(rate) / 3600.0 / (0.785398 * inside_mm * inside_mm)
