@@ -38,3 +38,20 @@ test "call-outs vary in size, and some have an undersized radiator" {
   for size in 5..=9 { expect homes.any(home => home.rooms.size == size) }
   expect 5 <= homes.count(home => home.rooms.any(it => it.is_undersized())) <= 20
 }
+
+// Only a call-out's number is saved, so a change here would replay saved work in the wrong house.
+test "a number gives the house that it always has" {
+  expect [1, 8, 4911, 9999].map(number => outline(visit(number))) == [
+    "Ki Li Di Gu St Ba Nu Be: 4570 W, 20703 W, 22 m, 43°",
+    "Ki Li Di St Nu Gu Ba Be Pl: 5270 W, 25322 W, 25 m, 42°",
+    "Ki Di Li Be Nu Gu Ba St: 4660 W, 21330 W, 25 m, 42°",
+    "Di Li Ki Gu St Ba Nu Be: 3950 W, 17921 W, 19 m, 42°",
+  ]
+}
+
+fn outline(made: Visit) -> Text {
+  rooms = made.home.rooms
+  initials = rooms.map(it => Text(it.name.first_bytes(2))).join(" ")
+  (loss, output) = (rooms.sum(it => it.heat_loss), rooms.sum(it => it.catalog_watts))
+  "{initials}: {loss} W, {output} W, {rooms.sum(it => it.tail_meters)} m, {made.as_found.water}°"
+}
