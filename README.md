@@ -12,6 +12,26 @@ only been tried in Chromium.
     stet prove
     stet release        # writes the site to site/dist
 
+## Open questions for the owner
+
+The spec doesn't settle these, and each can teach the wrong thing. Answer them before a release.
+
+1. **Should starving an undersized radiator cost anything?** At notch 1 the job passes, star and
+   all, and the room is "not your fault". That leaves the bakery's loft at 14.0°, where a fair share
+   gives 15.6°, and costs call-out 365's room 3.7°. In about 3% of call-outs it allows cooler water
+   than "an expert's valves". Closing the valve does fail the job. The alternatives are to require
+   the fair share that the goal assumes, or to read "never blamed" as excusing a closed valve too.
+2. **Should handing over end an adjustment?** The debrief shows where the rooms will settle, and no
+   time passes. So a trainee can turn a valve, look, go back and turn it again, with no mark. He can
+   also take back a last adjustment that he has just seen marked. The alternative is to save each
+   hand-over as a move that closes the adjustment before it.
+3. **If both the water and the valves are wrong, which is blamed?** Below the best balance's water,
+   it's the water. The untouched cottage at 39° gets "Water too cool", and the foreman says to turn
+   it up, although those valves need 50°. The alternative is to name both.
+4. **Should a change that's too small to see need a wait?** Turning the cottage's bedroom from 8 to 7
+   moves nothing by over 0.05°, but going straight on is marked, and costs the star. The alternative
+   is to call the house settled at once.
+
 ## How to use it
 
 1. Clip your four thermometers to pipes. A small drop across a radiator means a lot of water, and a
@@ -46,7 +66,8 @@ The proofs hold for any house and any settings.
   it doesn't. Waiting changes nothing that's judged. A house that's called settled has just the room
   temperatures that are judged.
 - Only tested: That the simulation does come to rest there, and that the goal can be reached. That
-  no fair balance beats the one behind the goal is tested on the cottage and two small flats alone.
+  no fair balance beats the one behind the goal is tested for every setting in the cottage and two
+  small flats, and elsewhere only for valves that are up to a notch wider.
 
 **An undersized radiator is never blamed on the balancing.**
 - Proved: While its valve is open at all, its room is found either warm or undersized. Neither counts
@@ -69,6 +90,13 @@ The proofs hold for any house and any settings.
 - Only tested: How the temperatures move from step to step, and that any turn of a valve unsettles a
   settled house.
 
+**Work isn't lost by accident.**
+- Proved: Starting over needs a yes, and so does a new call-out, unless the page has found a record
+  with no work and no award. Neither of those, nor a move or a hand-over, changes another house's
+  work or award. Starting over keeps the award.
+- Only tested: That the question and that record are the right house's, and that the question is
+  withdrawn if another tab changes anything.
+
 ### Where the proofs stop
 
 - They take the physics as it comes. Where a room settles (`Room.settled_air`), what a radiator can
@@ -86,8 +114,7 @@ settings.
 ## Where the brief was silent
 
 - **Undersized** means that the radiator can't cover its room's loss even with 45° water from end to
-  end. Closing its valve completely still fails the job, as "Left shut off". Throttling it hard
-  doesn't, so that can beat "an expert's valves", which leave it a fair share.
+  end. Closing its valve completely still fails the job, as "Left shut off".
 - **Warm** means at or above the room's target, read to a tenth of a degree. A hot room doesn't fail
   a job.
 - **The goal** is one degree above the coolest water at which every room can have its share.
