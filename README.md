@@ -12,26 +12,6 @@ only been tried in Chromium.
     stet prove
     stet release        # writes the site to site/dist
 
-## Open questions for the owner
-
-The spec doesn't settle these, and each can teach the wrong thing. Answer them before a release.
-
-1. **Should starving an undersized radiator cost anything?** At notch 1 the job passes, star and
-   all, and the room is "not your fault". That leaves the bakery's loft at 14.0°, where a fair share
-   gives 15.6°, and costs call-out 365's room 3.7°. In about 3% of call-outs it allows cooler water
-   than "an expert's valves". Closing the valve does fail the job. The alternatives are to require
-   the fair share that the goal assumes, or to read "never blamed" as excusing a closed valve too.
-2. **Should handing over end an adjustment?** The debrief shows where the rooms will settle, and no
-   time passes. So a trainee can turn a valve, look, go back and turn it again, with no mark. He can
-   also take back a last adjustment that he has just seen marked. The alternative is to save each
-   hand-over as a move that closes the adjustment before it.
-3. **If both the water and the valves are wrong, which is blamed?** Below the best balance's water,
-   it's the water. The untouched cottage at 39° gets "Water too cool", and the foreman says to turn
-   it up, although those valves need 50°. The alternative is to name both.
-4. **Should a change that's too small to see need a wait?** Turning the cottage's bedroom from 8 to 7
-   moves nothing by over 0.05°, but going straight on is marked, and costs the star. The alternative
-   is to call the house settled at once.
-
 ## How to use it
 
 1. Clip your four thermometers to pipes. A small drop across a radiator means a lot of water, and a
@@ -117,11 +97,27 @@ settings.
   end. Closing its valve completely still fails the job, as "Left shut off".
 - **Warm** means at or above the room's target, read to a tenth of a degree. A hot room doesn't fail
   a job.
-- **The goal** is one degree above the coolest water at which every room can have its share.
+- **The goal** is one degree above the coolest water at which every room can have its share. An
+  undersized radiator's **fair share** is the flow that would carry its most watts with a drop of 8°.
+- **Held back** means that a room's radiator is undersized, its valve is open, it settles below its
+  target, and it would settle more than 0.5° warmer on its fair share of the same water. Both
+  temperatures are read to a tenth first. The top of the debrief gives them, whatever the outcome.
+  It costs the star, and changes no outcome, finding, lowest water, goal or tick.
+- **"Water too cool"** is only found if these valves would warm the room at the expert's water, which
+  is one degree under the goal. If the water is below that and they wouldn't, the room is "Short of
+  water, and water too cool", and counts as one cold room.
+- **The foreman puts the valves first** while a room has that finding or is held back. He says to
+  wait and to measure as usual, and otherwise gives a valve tip, and none about the water or handing
+  over. From any settings, his tips end in a balanced job with no room held back.
 - **Settled** means that every room and pipe is within 0.05° of where it's heading. That's looked at
-  after each five minutes, so even the smallest change needs a wait, unless it's undone at once.
+  after each five minutes, so even the smallest change needs a wait, unless it's undone at once. An
+  installer can't know that a change was small until he has waited.
 - **One adjustment** is a run of clicks on one control with no time between them. Going on to a second
   valve without waiting is too early. That costs the star, and not the job.
+- **Handing over ends an adjustment,** though it isn't one, and passes no time. The next click begins
+  a new one, which is marked just when the house hasn't settled, even if it puts the control back.
+  Once a debrief has listed an adjustment, nothing but discarding the job changes it or its mark.
+- **Work that was saved under older rules** opens with the adjustments, marks and awards that it had.
 - **The physics is simplified.** It's always -3° outside, pipes lose no heat, the pump has one speed,
   and rooms settle faster than real ones. A room trades heat with a house that's taken to be at that
   room's target, and not with its real neighbors. Don't size a real system by it.
