@@ -79,3 +79,12 @@ test "a new house asks first, even if an award is all that would go" {
   tab.click("Cancel")
   expect text(tab, ".medal") == "✓"
 }
+
+test "handing over an untouched house leaves no work to discard" {
+  tab = open_tab("/")
+  visit_house(tab, 4)
+  steps.look_at_debrief(tab)
+  expect tab.is_disabled("Start over")
+  tab.click("New house")
+  expect not tab.is_visible("Discard")
+}

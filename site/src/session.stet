@@ -19,6 +19,9 @@ pub var current = @saved.value.job()
 pub var is_debriefing = false
 var waiting = Wait.stopped
 
+// The debrief shows no adjustment that a later click could change.
+tested claim if @is_debriefing { @current.listed == @current.adjustments.size }
+
 pub live address = @saved.value.address
 pub live has_begun = not @saved.value.record_at(@address).moves.is_empty()
 pub live home = @current.visit.home
@@ -49,6 +52,8 @@ pub fn wait_minutes(minutes: Int) {
 pub fn wait_until_settled() { @waiting = :until_settled }
 
 pub fn hand_over() {
+  // With nothing new to list there's nothing to save, so an untouched house stays untouched.
+  if @current.listed < @current.adjustments.size { make(:hand_over) }
   award = progress.award_for(@current)
   @saved.change(it => it.earn(award))
   @waiting = :stopped

@@ -20,6 +20,11 @@ pub fn settle(tab: BrowserTab) {
   wait(6s)
 }
 
+pub fn look_at_debrief(tab: BrowserTab) {
+  tab.click("Hand over")
+  tab.click("Back to the valves")
+}
+
 pub fn text(tab: BrowserTab, selector: Str) -> Text { tab.texts(css(selector)).join(" | ") }
 
 // Leaves the cottage's valves at 4, 3, 2 and 8, and its water at 41°, without waiting at all.

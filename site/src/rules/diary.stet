@@ -11,7 +11,13 @@ const longest_wait = 500
 
 pub type Steps = Int where 1 <= it <= longest_wait
 
-pub type Move = turn(room: Size, notch: Notch) | set_water(Water) | clip(Spot) | wait(Steps)
+pub type Move =
+  | turn(room: Size, notch: Notch)
+  | set_water(Water)
+  | clip(Spot)
+  | wait(Steps)
+  | hand_over
+
 pub Move is Json
 
 pub fn perform(edit work: Job, move: Move) {
@@ -24,7 +30,14 @@ pub fn perform(edit work: Job, move: Move) {
   }
 
   claim work.settings.water == if move is :set_water(water) { water } else { was.water }
-  claim if move is :clip(_) | :wait(_) { work.adjustments == old work.adjustments }
+  claim if move is :clip(_) | :wait(_) | :hand_over { work.adjustments == old work.adjustments }
+
+  // Handing over lists every adjustment and passes no time, and no move changes what's been listed.
+  claim if move == :hand_over {
+    work.listed == work.adjustments.size and work.past.size == old work.past.size
+  }
+
+  claim work.keeps_listed(old work)
 
   // Saved text can be edited by hand, and so may name a room that isn't there.
   room_count = work.visit.home.rooms.size
@@ -33,6 +46,7 @@ pub fn perform(edit work: Job, move: Move) {
     :set_water(water) => work.set_water(water)
     :clip(spot) => if spot.room < room_count { work.toggle_clip(spot) }
     :wait(steps) => for _ in 0..steps { work.wait_a_step() }
+    :hand_over => work.hand_over()
   }
 }
 

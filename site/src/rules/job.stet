@@ -15,6 +15,8 @@ pub type Job {
   // The readings at each earlier step, from the trainee's arrival on.
   pub readonly past: List<List<Reading>> = [],
   pub readonly adjustments: List<Adjustment> = [],
+  // How many of the adjustments, from the first on, a debrief has listed.
+  pub readonly listed: Size = 0,
   pub readonly kit: Kit = Kit(),
   // Where the readings are heading. It's kept because it's slow to work out at every step.
   settled: List<Reading>,
@@ -28,7 +30,7 @@ pub type Job {
   // A verdict depends on these alone, so a trainee gains nothing by when he asks for it.
   claim every method { identical(@visit, old @visit) }
   claim every pub method except [turn_valve, set_water] { identical(@settings, old @settings) }
-  // Waiting and clipping leave the adjustments and their marks alone.
+  // Waiting, clipping and handing over leave the adjustments and their marks alone.
   claim every pub method except [turn_valve, set_water] { @adjustments == old @adjustments }
   // Once time has passed since an adjustment, nothing can change it or take it off the list.
   claim every pub method {
@@ -36,6 +38,10 @@ pub type Job {
       if made.minute < old @minute() { @adjustments.get(index) == made }
     }
   }
+  // Nor can anything once a debrief has listed it.
+  claim @listed <= @adjustments.size
+  claim every pub method { @keeps_listed(old self) }
+  claim every method except [hand_over] { @listed == old @listed }
   // Only waiting moves the clock or the readings, so nothing else can hurry a house to rest.
   claim every method except [wait_a_step] {
     identical(@now, old @now) and identical(@past, old @past)
@@ -43,6 +49,12 @@ pub type Job {
 
 spec fn judged_air(home: House, settings: Settings, index: Size) -> F64 {
   home.settled_air(index, home.flow(settings.notches), settings.water)
+}
+
+// All that a debrief had listed is still listed, just as it was, marks and all.
+pub spec fn Job.keeps_listed(self, was: Job) -> Bool {
+  @listed >= was.listed
+    and (every index in 0..was.listed { @adjustments.get(index) == was.adjustments.get(index) })
 }
 
 // The house has been left alone for days, so it starts out settled.
@@ -86,8 +98,12 @@ spec fn logs_click(job: Job, log: [Adjustment], control: Control, from: Int, to:
   (earlier, minute) = (job.adjustments, job.past.size * step_minutes)
   if from == to { return log == earlier }
 
-  // Another click on the same control keeps that adjustment's mark, or takes it back altogether.
-  if earlier.last() is some(last) and last.control == control and last.minute == minute {
+  // Another click on the same control keeps that adjustment's mark, or takes it back altogether,
+  // unless he has handed over since.
+  if earlier.size > job.listed
+      and earlier.last() is some(last)
+      and last.control == control
+      and last.minute == minute {
     others = earlier[..earlier.size - 1]
     return if last.from == to { log == others } else { log == others + [Adjustment { ..last, to }] }
   }
@@ -125,6 +141,13 @@ pub fn Job.set_water(edit self, water: Water) {
 
 pub fn Job.toggle_clip(edit self, spot: Spot) { @kit.toggle(spot, @past.size) }
 
+// The debrief shows where the rooms will settle, so it ends the adjustment before it.
+pub fn Job.hand_over(edit self) {
+  claim @listed == @adjustments.size
+
+  @listed = @adjustments.size
+}
+
 pub fn Job.wait_a_step(edit self) {
   spec stepped = old temperatures.after_step(
     @visit.home,
@@ -149,7 +172,7 @@ pub fn Job.wait_a_step(edit self) {
 
 fn Job.note_change(edit self, control: Control, from: Int, to: Int) {
   click = Adjustment { minute: @minute(), control, from, to, was_early: not @is_settled() }
-  logbook.record(edit @adjustments, click)
+  logbook.record(edit @adjustments, @listed, click)
 }
 
 fn resting_readings(home: House, settings: Settings) -> List<Reading> {

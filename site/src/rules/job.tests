@@ -4,7 +4,7 @@ import ./thermometers { Side }
 // This wraps round in a smaller house.
 type AnyRoom = Int where 0 <= it <= 8
 type Steps = Int where 0 <= it <= 80
-type Act = turn(AnyRoom, Notch) | set_water(Water) | clip(AnyRoom, Side) | wait(Steps)
+type Act = turn(AnyRoom, Notch) | set_water(Water) | clip(AnyRoom, Side) | wait(Steps) | hand_over
 
 fn settle(edit job: Job) {
   for _ in 0..12 * 60 / step_minutes {
@@ -24,6 +24,7 @@ fn after(visit: Visit, acts: [Act]) -> Job {
       :set_water(water) => job.set_water(water)
       :clip(room, side) => job.toggle_clip(Spot { room: room % room_count, side })
       :wait(steps) => for _ in 0..steps { job.wait_a_step() }
+      :hand_over => job.hand_over()
     }
   }
 
@@ -86,6 +87,23 @@ test "clicks on one valve are one adjustment, until time passes" {
 test "a click that's taken back at once leaves the house settled" {
   job = cottage_after([:turn(0, 7), :turn(0, 8)])
   expect job.adjustments.is_empty() and job.is_settled()
+}
+
+test "after a hand-over, putting the dial back is a new adjustment, and an early one" {
+  expect cottage_after([:set_water(41), :hand_over, :set_water(42)]).adjustments == [
+    Adjustment { minute: 0, control: :heat_pump, from: 42, to: 41, was_early: false },
+    Adjustment { minute: 0, control: :heat_pump, from: 41, to: 42, was_early: true },
+  ]
+}
+
+test "clicks after a hand-over continue or take back the new adjustment, and never the listed one" {
+  var job = cottage_after([:turn(0, 4), :hand_over, :turn(0, 3), :turn(0, 2)])
+  expect job.adjustments.map(it => (it.from, it.to)) == [(8, 4), (4, 2)]
+  job.turn_valve(0, 4)
+  expect job.adjustments.map(it => (it.from, it.to)) == [(8, 4)]
+  job.turn_valve(0, 5)
+  expect job.adjustments.map(it => (it.from, it.to)) == [(8, 4), (4, 5)]
+  expect marks(job) == [false, true]
 }
 
 test "a room that's still warm from hotter water earns nothing" {

@@ -6,16 +6,16 @@ pub type Control = valve(room: Int) | heat_pump
 pub data Adjustment { minute: Int, control: Control, from: Int, to: Int, was_early: Bool }
 
 // Clicks on one control with no time between them are one adjustment, and no adjustment at all if
-// they end where they began.
-pub fn record(edit log: List<Adjustment>, take click: Adjustment) {
-  claim if not continues(old log, click) { log == old log + [click] }
+// they end where they began. The first `listed` have been in a debrief, so no click continues them.
+pub fn record(edit log: List<Adjustment>, listed: Size, take click: Adjustment) {
+  claim if not continues(old log, listed, click) { log == old log + [click] }
 
   // No later click can add a mark to an adjustment, or take one off.
   claim every index in 0..min(log.size, (old log).size) {
     log[index].was_early == (old log)[index].was_early
   }
 
-  if not continues(log, click) {
+  if not continues(log, listed, click) {
     log.push(click)
   } else if log[log.size - 1].from == click.to {
     log.truncate(log.size - 1)
@@ -24,6 +24,7 @@ pub fn record(edit log: List<Adjustment>, take click: Adjustment) {
   }
 }
 
-fn continues(log: [Adjustment], click: Adjustment) -> Bool {
+fn continues(log: [Adjustment], listed: Size, click: Adjustment) -> Bool {
+  if log.size == listed { return false }
   log.last() is some(last) and last.minute == click.minute and last.control == click.control
 }
