@@ -1,5 +1,5 @@
 import test_tabs { open_tab }
-import ./steps { clip, settle, text, throttle, visit_house }
+import ./steps { click_times, clip, settle, text, throttle, visit_house }
 
 with test_tabs
 
@@ -22,4 +22,23 @@ test "in later houses he keeps quiet until he's asked" {
   expect text(tab, ".tip") == "The foreman is in the van if you need him."
   tab.click("Tips")
   expect text(tab, ".tip").contains("buttons in the living room")
+}
+
+test "when the water and the valves are both wrong, he starts with a valve" {
+  water = each(39, 35)
+  tab = open_tab("/")
+  for pipe in ["Bedroom flow", "Bedroom return"] { clip(tab, pipe) }
+  click_times(tab, "Cooler water", 42 - water)
+  expect text(tab, ".tip").contains("let time pass")
+  settle(tab)
+  expect text(tab, ".tip").starts_with("The bathroom is taking more")
+}
+
+test "when only the water is wrong, he says to turn it up" {
+  tab = open_tab("/")
+  steps.rush_the_cottage(tab)
+  throttle(tab, "Bedroom", 3)
+  click_times(tab, "Cooler water", 2)
+  settle(tab)
+  expect text(tab, ".tip") == "That water is too cool to warm the whole house. Turn it up a little."
 }

@@ -99,14 +99,15 @@ test "of the bakery's three cold rooms, the loft isn't counted against the train
   expect text(tab, ".lowest .note") == "Undersized radiators aren't counted."
 }
 
-test "water that no balance could work with is blamed, and not the trainee's valves" {
+test "water that no balance could work with is blamed, and the valves only where they're wrong" {
   tab = open_tab("/")
   visit_house(tab, 2)
   click_times(tab, "Cooler water", 24)
   tab.click("Hand over")
   expect cells(tab, ".room-table", 5) == "20° | 21° | 21° | 22° | 20° | 19°"
   expect cells(tab, ".room-table", 6)
-    == "Water too cool | ".repeat(4) + "Left shut off | Water too cool"
+    == "Water too cool | Water too cool | Short of water, and water too cool | "
+      + "Water too cool | Left shut off | Short of water, and water too cool"
 }
 
 test "shutting the undersized loft fails at any water, so there's no lowest water to show" {
@@ -122,4 +123,14 @@ test "shutting the undersized loft fails at any water, so there's no lowest wate
   // The job card mustn't let him think that this meets the goal.
   tab.click("Back to the valves")
   expect text(tab, ".goal").starts_with("Leave every radiator on")
+}
+
+test "the untouched cottage at 39° has one cold room, and both causes are named" {
+  tab = open_tab("/")
+  click_times(tab, "Cooler water", 3)
+  tab.click("Hand over")
+  expect text(tab, ".outcome p").starts_with("1 room will settle needlessly cold.")
+  expect cells(tab, ".room-table", 4).ends_with("| 16.0°")
+  expect cells(tab, ".room-table", 6) == "Warm | Warm | Warm | Short of water, and water too cool"
+  expect text(tab, ".room-table .danger") == "Short of water, and water too cool"
 }

@@ -66,12 +66,13 @@ table describe(finding: Finding) -> Str {
   :undersized     => "Radiator too small, not your fault"
   :water_too_cool => "Water too cool"
   :starved        => "Short of water"
+  :starved_and_too_cool => "Short of water, and water too cool"
 }
 
 table tone(finding: Finding) -> Literal {
   :warm                                    => "success"
   :undersized                              => "muted"
-  :shut_off or :water_too_cool or :starved => "danger"
+  :shut_off or :water_too_cool or :starved or :starved_and_too_cool => "danger"
 }
 
 fn sizing_note(heated: Room) -> Text {

@@ -14,12 +14,22 @@ fn follow(edit work: Job, step: Advice) {
   }
 }
 
+// A cold room is only throttled if the water alone is to blame, and no other room has any to spare.
+fn expect_can_spare_water(work: Job, room: Int) {
+  findings = work.verdict().findings
+  if not findings[room].is_fault() { return }
+  expect findings[room] == :water_too_cool
+  for index, finding in findings {
+    expect finding.is_fault() or work.settings.notches[index] <= work.visit.best.notches[index]
+  }
+}
+
 fn expect_good_advice(sample: AnyHouse) {
   var work = Job(sample.visit())
   for _ in 0..20_000 {
     step = next_step(work)
     if step == :hand_over { break }
-    if step is :throttle(room, _) { expect not work.verdict().findings[room].is_fault() }
+    if step is :throttle(room, _) { expect_can_spare_water(work, room) }
     follow(edit work, step)
   }
 

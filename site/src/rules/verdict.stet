@@ -5,8 +5,8 @@ import ./network { Flow }
 import ./valve
 import ./visits { Visit }
 
-// Why a room is as it is. Only `starved` puts it down to the balancing.
-pub type Finding = warm | shut_off | undersized | water_too_cool | starved
+// Why a room is as it is. Only the last two put it down to the balancing.
+pub type Finding = warm | shut_off | undersized | water_too_cool | starved | starved_and_too_cool
 
 pub type Outcome = balanced | running_hot | left_cold
 
@@ -37,21 +37,28 @@ pub fn judge(visit: Visit, settings: Settings) -> Verdict {
     is_open = settings.notches[index] != valve.closed
     is_cold = not home.reaches_target(index, solved, settings.water)
     is_big_enough = room.most_watts() >= room.heat_loss
+    is_let_down = is_open and is_cold and is_big_enough
+    is_too_cool = settings.water < visit.best.water
+    has_its_share = home.reaches_target(index, solved, visit.best.water)
     match result.findings[index] {
       :shut_off => not is_open
       :warm => is_open and not is_cold
       :undersized => is_open and is_cold and not is_big_enough
-      :water_too_cool => is_open and is_cold and is_big_enough and settings.water < visit.best.water
-      :starved => is_open and is_cold and is_big_enough and settings.water >= visit.best.water
+      :water_too_cool => is_let_down and is_too_cool and has_its_share
+      :starved => is_let_down and not is_too_cool
+      :starved_and_too_cool => is_let_down and is_too_cool and not has_its_share
     }
   }
 
   // An undersized radiator is never blamed on the balancing.
   claim every index, room in home.rooms {
-    if room.is_undersized() { result.findings[index] != :starved }
+    if room.is_undersized() {
+      result.findings[index] is not :starved | :starved_and_too_cool
+    }
   }
 
-  // Nor is any room, if the water is cooler than the best balance could manage with.
+  // No room is blamed on the balancing alone, if the water is cooler than the best could manage
+  // with.
   claim if settings.water < visit.best.water { not result.findings.has(:starved) }
 
   flow = visit.home.flow(settings.notches)
@@ -90,7 +97,7 @@ pub fn Finding.is_fault(self) -> Bool {
 
   match self {
     :warm | :undersized => false
-    :shut_off | :water_too_cool | :starved => true
+    :shut_off | :water_too_cool | :starved | :starved_and_too_cool => true
   }
 }
 
@@ -99,5 +106,7 @@ fn finding_for(visit: Visit, settings: Settings, flow: Flow, index: Int) -> Find
   if settings.notches[index] == valve.closed { return :shut_off }
   if room.is_warm_at(visit.home.settled_air(index, flow, settings.water)) { return :warm }
   if room.is_undersized() { return :undersized }
-  if settings.water < visit.best.water { :water_too_cool } else { :starved }
+  if settings.water >= visit.best.water { return :starved }
+  if visit.home.is_short(index, flow, visit.best.water) { return :starved_and_too_cool }
+  :water_too_cool
 }

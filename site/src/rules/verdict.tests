@@ -32,3 +32,14 @@ test "the cold loft doesn't spoil a success, unless it's shut off" {
   expect judge(visit, settings).findings[7] == :shut_off
   expect judge(visit, settings).outcome == :left_cold
 }
+
+test "the valves are blamed as well, if they'd leave a room cold at the expert's water" {
+  (notches, water, findings) = each(
+    ([8, 8, 8, 8], 39, [Finding.warm, :warm, :warm, :starved_and_too_cool]),
+    ([8, 8, 8, 8], 35, [:water_too_cool, :water_too_cool, :water_too_cool, :starved_and_too_cool]),
+    ([8, 8, 8, 8], 40, [:warm, :warm, :warm, :starved]),
+    ([4, 3, 2, 5], 39, [:water_too_cool, :warm, :water_too_cool, :water_too_cool]),
+  )
+  settings = Settings { notches: notches.map(it => valve.Notch(it)), water }
+  expect judge(visits.cottage(), settings) == Verdict { outcome: :left_cold, findings }
+}
