@@ -191,3 +191,13 @@ test "agreeing to start the cottage over doesn't wipe the house that another tab
   if first.is_visible("Discard") { first.click("Discard") }
   expect text(second, "[aria-label=Kitchen] .notch") == "Valve 5"
 }
+
+test "a star that was earned with the loft held back, before that cost anything, is kept" {
+  tab = open_tab("/")
+  steps.set_the_bakery_patiently(tab, 1, 40)
+  saved = tab.stored(:local, "progress") else panic("the work was saved")
+  tab.store(:local, "progress", saved.replace("unearned", "flawless"))
+  tab.reload()
+  steps.look_at_debrief(tab)
+  expect text(tab, ".medal") == "★"
+}

@@ -12,7 +12,8 @@ pub view JobCard() {
     <p class="goal">
       "Leave every radiator on. Warm every room whose radiator is big enough, with water at "
       <strong>"{visit.goal()}° or cooler"</strong>
-      ". For a star, let each change settle before you make the next."
+      ". For a star, let each change settle before you make the next, "
+      "and give any undersized radiator its fair share of water."
     </p>
     <div class="row">
       <button class="small" on.click={@shows_survey = true}>"Survey"</button>

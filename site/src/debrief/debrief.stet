@@ -5,6 +5,7 @@ import ../rules/job { Job }
 import ../rules/progress { Address }
 import ../rules/verdict { Outcome, Verdict }
 import ../session
+import ../wording { degrees }
 import ./rooms { RoomTable }
 import ./timeline { Timeline }
 import ./water { LowestWater }
@@ -24,6 +25,7 @@ pub view Debrief(work: Job) {
       <div>
         <h2 tabindex="-1" autofocus>{headline(@judged.outcome)}</h2>
         <p>{summary(work, @judged)}</p>
+        for room in work.held_back_rooms() { <p class="held-back">{held_back_note(work, room)}</p> }
         <Timing work={work}/>
       </div>
     </header>
@@ -77,4 +79,11 @@ fn summary(work: Job, judged: Verdict) -> Text {
     :running_hot => water
     :left_cold => "{faults.with_noun("room")} will settle needlessly cold. {water}"
   }
+}
+
+fn held_back_note(work: Job, room: Int) -> Text {
+  (home, water) = (work.visit.home, work.settings.water)
+  "The {home.rooms[room].name.lower_ascii()}'s radiator is too small, which isn't your fault. "
+    + "But your valves hold it at {degrees(home.settled_air(room, work.flow(), water))}, "
+    + "where a fair share of water gives {degrees(home.fair_air(room, water))}."
 }

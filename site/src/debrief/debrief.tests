@@ -134,3 +134,41 @@ test "the untouched cottage at 39° has one cold room, and both causes are named
   expect cells(tab, ".room-table", 6) == "Warm | Warm | Warm | Short of water, and water too cool"
   expect text(tab, ".room-table .danger") == "Short of water, and water too cool"
 }
+
+test "holding the loft back costs the star, and nothing else" {
+  (loft, air) = each((1, "14.3°"), (2, "15.0°"))
+  tab = open_tab("/")
+  steps.set_the_bakery_patiently(tab, loft, 40)
+  expect text(tab, ".goal").ends_with("and give any undersized radiator its fair share of water.")
+  tab.click("Hand over")
+  expect text(tab, ".outcome h2, .timing, .figure") == "Balanced | 39°"
+  expect cells(tab, ".room-table", 6) == "Warm | ".repeat(7) + "Radiator too small, not your fault"
+  expect text(tab, ".outcome .held-back")
+    == "The loft's radiator is too small, which isn't your fault. "
+      + "But your valves hold it at {air}, where a fair share of water gives 15.8°."
+  tab.click("Back to the valves")
+  expect text(tab, ".medal") == "✓"
+}
+
+test "a loft that's near its share or shut off gets no word of a fair share" {
+  (loft, last_row, medal) =
+    each((3, "15.6° | Radiator too small, not your fault", "★"), (0, "8.0° | Left shut off", ""))
+  tab = open_tab("/")
+  steps.set_the_bakery_patiently(tab, loft, 40)
+  tab.click("Hand over")
+  expect text(tab, ".room-table td:nth-child(4), .room-table .status").ends_with(last_row)
+  expect not text(tab, ".debrief").contains("fair share")
+  tab.click("Back to the valves")
+  expect text(tab, ".medal") == medal
+}
+
+test "a room that's held back is named whatever the outcome" {
+  (water, headline) = each((34, "Someone will be cold tonight"), (44, "Warm, but running hot"))
+  tab = open_tab("/")
+  steps.set_the_bakery_patiently(tab, 2, water)
+  tab.click("Hand over")
+  expect text(tab, ".outcome h2") == headline and tab.count(css(".held-back")) == 1
+  if water == 34 {
+    expect text(tab, ".held-back").ends_with("at 13.5°, where a fair share of water gives 14.1°.")
+  }
+}

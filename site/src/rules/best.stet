@@ -3,9 +3,6 @@ import ./house { House, Settings, Water, coolest_water, hottest_water }
 import ./network { Flow }
 import ./valve { Notch }
 
-// This much water carries a watt while cooling by 8°.
-const fair_milliliters_per_watt = 108
-
 // The coolest water at which every room can have its share, and the narrowest notches that allow
 // it. It's none if the house can't be warmed at all.
 //
@@ -39,7 +36,7 @@ fn first_wanting(home: House, flow: Flow, water: Water) -> Int? {
   for index, room in home.rooms {
     // An undersized radiator can't warm its room, but the goal mustn't rely on starving it.
     is_stinted =
-      room.is_undersized() and flow.through(index) < room.most_watts() * fair_milliliters_per_watt
+      room.is_undersized() and flow.through(index) < room.fair_share()
     if is_stinted or home.is_short(index, flow, water) { return index }
   }
 

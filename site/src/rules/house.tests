@@ -164,3 +164,22 @@ test "in any house, a radiator is undersized just when no flow at 45° brings it
     }
   }
 }
+
+test "a cold loft is held back if it's open, and reads over half a degree under its fair share" {
+  // Each row has the loft's notch, the water, and its tenths of a degree as it is and on a fair
+  // share.
+  (notch, water, own, fair, is_held_back) = each(
+    (1, 40, 143, 158, true),
+    (2, 40, 150, 158, true),
+    (3, 40, 156, 158, false),
+    (0, 40, 80, 158, false),
+    (2, 33, 133, 138, false),
+    (2, 34, 135, 141, true),
+    (2, 60, 203, 217, false),
+  )
+  home = visits.townhouse().home
+  settings = Settings { notches: [4, 5, 7, 3, 4, 4, 3, notch], water }
+  expect room.tenths(home.settled_air(7, home.flow(settings.notches), water)) == own
+  expect room.tenths(home.fair_air(7, water)) == fair
+  expect home.held_back_rooms(settings).has(7) == is_held_back
+}

@@ -93,6 +93,8 @@ pub fn Job.early_count(self) -> Int { @adjustments.count(it => it.was_early) }
 
 pub fn Job.verdict(self) -> Verdict { verdict.judge(@visit, @settings) }
 
+pub fn Job.held_back_rooms(self) -> List<Int> { @visit.home.held_back_rooms(@settings) }
+
 // All that a click does to the list of adjustments.
 spec fn logs_click(job: Job, log: [Adjustment], control: Control, from: Int, to: Int) -> Bool {
   (earlier, minute) = (job.adjustments, job.past.size * step_minutes)

@@ -13,7 +13,7 @@ pub table Address | title: Str {
   call_out        | "Call-out"
 }
 
-// A flawless job is a balanced one with no adjustment made too early.
+// A flawless job is a balanced one with no adjustment made too early, and no room held back.
 pub type Award = unearned | balanced | flawless
 
 pub data Record { moves: List<Move> = [], award: Award = :unearned }
@@ -84,11 +84,15 @@ pub fn Progress.earn(edit self, award: Award) {
 pub fn award_for(work: Job) -> Award {
   spec is_balanced = verdict.judge(work.visit, work.settings).outcome == :balanced
   spec is_unmarked = every made in work.adjustments { not made.was_early }
-  claim (result == :flawless) == (is_balanced and is_unmarked)
+  spec is_fair = every index in 0..work.visit.home.rooms.size {
+    not work.visit.home.holds_back(index, work.settings)
+  }
+
+  claim (result == :flawless) == (is_balanced and is_unmarked and is_fair)
   claim (result == :unearned) == not is_balanced
 
   if work.verdict().outcome != :balanced { return :unearned }
-  if work.early_count() > 0 { :balanced } else { :flawless }
+  if work.early_count() == 0 and work.held_back_rooms().is_empty() { :flawless } else { :balanced }
 }
 
 fn Progress.here(edit self) -> edit Record { @records.get_or_insert(@address, Record {}) }

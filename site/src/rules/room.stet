@@ -14,6 +14,9 @@ const catalog_excess = 50.0
 
 const joules_per_milliliter_degree = 4.186
 
+// This much water carries a watt while cooling by 8°.
+const fair_milliliters_per_watt = 108
+
 pub table Kind | target: Int {
   living       | 21
   kitchen      | 20
@@ -53,6 +56,9 @@ pub fn Room.most_watts(self) -> Int {
 }
 
 pub fn Room.is_undersized(self) -> Bool { @most_watts() < @heat_loss }
+
+// The flow that an undersized radiator is due, since no flow would warm its room.
+pub fn Room.fair_share(self) -> Rate { @most_watts() * fair_milliliters_per_watt }
 
 pub fn Room.watts_per_degree(self) -> F64 { F64(@heat_loss) / (F64(@target()) - outdoors) }
 
