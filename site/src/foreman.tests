@@ -42,3 +42,17 @@ test "when only the water is wrong, he says to turn it up" {
   settle(tab)
   expect text(tab, ".tip") == "That water is too cool to warm the whole house. Turn it up a little."
 }
+
+test "he doesn't say to hand over until the loft is no longer held back" {
+  tab = open_tab("/")
+  steps.set_the_bakery_patiently(tab, 1, 40)
+  tab.click("Tips")
+  for _ in 0..2 {
+    settle(tab)
+    expect text(tab, ".tip") == "The loft valve is too tight. Open it a little."
+    tab.click("Open the Loft valve a notch")
+  }
+
+  settle(tab)
+  expect text(tab, ".tip") == "That's balanced, so hand it over. The loft needs a bigger radiator."
+}

@@ -1,7 +1,7 @@
 // What an old hand would do next.
 import ./job { Job }
 import ./valve { Notch }
-import ./verdict { Verdict }
+import ./verdict { Finding }
 
 pub type Advice =
   | measure(room: Int)
@@ -16,44 +16,51 @@ pub type Advice =
 pub fn next_step(work: Job) -> Advice {
   spec found = verdict.judge(work.visit, work.settings)
   claim if found.findings.has(:starved_and_too_cool) { result != :heat_water }
+  claim (result == :hand_over)
+    == (work.is_settled()
+      and found.outcome == :balanced
+      and work.visit.home.holds_none_back(work.settings))
 
   if not work.is_settled() { return :wait }
 
-  judged = work.verdict()
-  if judged.outcome == :balanced { return :hand_over }
-  cold = judged.findings.find_where(it => it.is_fault()) else return :cool_water
-  if work.adjustments.is_empty() and work.kit.clips.size < 2 { return :measure(cold) }
-  if judged.findings.has(:water_too_cool) and not judged.findings.has(:starved_and_too_cool) {
-    return :heat_water
+  (judged, held_back) = (work.verdict(), work.held_back_rooms())
+  if judged.findings.find_where(it => it.is_fault()) is some(cold) {
+    if work.adjustments.is_empty() and work.kit.clips.size < 2 { return :measure(cold) }
   }
 
-  for index in 0..judged.findings.size {
-    if wants_water(judged, index) and spare_notches(work, index) < 0 { return :open(index) }
+  if held_back.is_empty() and not judged.findings.has(:starved_and_too_cool) {
+    if judged.outcome == :balanced { return :hand_over }
+    if judged.outcome == :running_hot { return :cool_water }
+    if judged.findings.has(:water_too_cool) { return :heat_water }
+  }
+
+  valve_tip(work, judged.findings, held_back)
+}
+
+fn valve_tip(work: Job, findings: [Finding], held_back: [Int]) -> Advice {
+  var could_spare = List<Int>()
+  for index, finding in findings {
+    if finding is :shut_off | :starved | :starved_and_too_cool or held_back.has(index) {
+      if spare_notches(work, index) < 0 { return :open(index) }
+    } else if spare_notches(work, index) > 0 {
+      could_spare.push(index)
+    }
   }
 
   // One notch down from wide open does almost nothing, so this goes most of the way.
-  greedy = greediest(work, judged) else panic("a starved room's water must be going somewhere")
+  greedy = greediest(work, findings, could_spare)
+    else panic("a starved room's water must be going somewhere")
   :throttle(greedy, work.visit.best.notches[greedy] + spare_notches(work, greedy) / 3)
-}
-
-fn wants_water(judged: Verdict, room: Int) -> Bool {
-  judged.findings[room] is :shut_off | :starved | :starved_and_too_cool
 }
 
 fn spare_notches(work: Job, room: Int) -> Int {
   work.settings.notches[room] - work.visit.best.notches[room]
 }
 
-// Of the rooms that could spare some water, the one that takes the most for its needs. A room
-// that's only cold because the water is too cool comes last.
-fn greediest(work: Job, judged: Verdict) -> Int? {
+// The one that takes the most for its needs. A room that the cool water leaves cold comes last.
+fn greediest(work: Job, findings: [Finding], candidates: [Int]) -> Int? {
   (rooms, flow) = (work.visit.home.rooms, work.flow())
-  var candidates = List<Int>()
-  for index in 0..rooms.size {
-    if not wants_water(judged, index) and spare_notches(work, index) > 0 { candidates.push(index) }
-  }
-
   candidates.max_by(
-    index => (not judged.findings[index].is_fault(), flow.through(index) / rooms[index].heat_loss)
+    index => (not findings[index].is_fault(), flow.through(index) / rooms[index].heat_loss)
   )
 }

@@ -16,11 +16,13 @@ fn follow(edit work: Job, step: Advice) {
 
 // A cold room is only throttled if the water alone is to blame, and no other room has any to spare.
 fn expect_can_spare_water(work: Job, room: Int) {
-  findings = work.verdict().findings
+  (findings, held_back) = (work.verdict().findings, work.held_back_rooms())
+  expect not held_back.has(room)
   if not findings[room].is_fault() { return }
   expect findings[room] == :water_too_cool
   for index, finding in findings {
-    expect finding.is_fault() or work.settings.notches[index] <= work.visit.best.notches[index]
+    if finding.is_fault() or held_back.has(index) { continue }
+    expect work.settings.notches[index] <= work.visit.best.notches[index]
   }
 }
 
@@ -47,5 +49,28 @@ test "a cold room isn't throttled, even when it takes the most water for its nee
     number: 30,
     notches: [0, 0, 0, 7, 0, 3, 6, 0, 0],
     water: 30,
+  })
+}
+
+test "a loft that's held back is opened before the water is touched, and that leads to a star" {
+  sample = AnyHouse {
+    address: :townhouse,
+    number: 1,
+    notches: [4, 5, 7, 3, 4, 4, 3, each(1, 2), 0],
+    water: each(34, 40, 44),
+  }
+
+  var work = Job(sample.visit())
+  follow(edit work, :measure(0))
+  expect next_step(work) == :open(7)
+  expect_good_advice(sample)
+}
+
+test "a room that's held back isn't throttled, even when its valve is wider than an expert's" {
+  expect_good_advice(AnyHouse {
+    address: :call_out,
+    number: 2137,
+    notches: [7, 8, 5, 3, 4, 7, 6, 4, 0],
+    water: 37,
   })
 }

@@ -120,7 +120,7 @@ pub fn House.lowest_water(self, notches: [Notch]) -> Water? {
 }
 
 // What the claims mean by a room that's held back. As with `reaches_target`, no code calls this.
-pub spec fn House.holds_back(self, index: Int, settings: Settings) -> Bool {
+spec fn House.holds_back(self, index: Int, settings: Settings) -> Bool {
   require 0 <= index < @rooms.size
 
   (heated, flow) = (@rooms[index], @flow(settings.notches))
@@ -129,6 +129,10 @@ pub spec fn House.holds_back(self, index: Int, settings: Settings) -> Bool {
     and settings.notches.get(index) != valve.closed
     and own < heated.kind.target * 10
     and room.tenths(heated.settled_air(heated.fair_share(), F64(settings.water))) > own + 5
+}
+
+pub spec fn House.holds_none_back(self, settings: Settings) -> Bool {
+  every index in 0..@rooms.size { not @holds_back(index, settings) }
 }
 
 // The cold rooms whose radiators are too small, and which the valves make colder still.

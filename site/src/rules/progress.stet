@@ -84,10 +84,7 @@ pub fn Progress.earn(edit self, award: Award) {
 pub fn award_for(work: Job) -> Award {
   spec is_balanced = verdict.judge(work.visit, work.settings).outcome == :balanced
   spec is_unmarked = every made in work.adjustments { not made.was_early }
-  spec is_fair = every index in 0..work.visit.home.rooms.size {
-    not work.visit.home.holds_back(index, work.settings)
-  }
-
+  spec is_fair = work.visit.home.holds_none_back(work.settings)
   claim (result == :flawless) == (is_balanced and is_unmarked and is_fair)
   claim (result == :unearned) == not is_balanced
 
