@@ -61,17 +61,17 @@ fn lines(work: Job, findings: [Finding]) -> List<Line> {
 }
 
 table describe(finding: Finding) -> Str {
-  :warm           => "Warm"
-  :shut_off       => "Left shut off"
-  :undersized     => "Radiator too small, not your fault"
-  :water_too_cool => "Water too cool"
-  :starved        => "Short of water"
+  :warm                 => "Warm"
+  :shut_off             => "Left shut off"
+  :undersized           => "Radiator too small, not your fault"
+  :water_too_cool       => "Water too cool"
+  :starved              => "Short of water"
   :starved_and_too_cool => "Short of water, and water too cool"
 }
 
 table tone(finding: Finding) -> Literal {
-  :warm                                    => "success"
-  :undersized                              => "muted"
+  :warm       => "success"
+  :undersized => "muted"
   :shut_off or :water_too_cool or :starved or :starved_and_too_cool => "danger"
 }
 

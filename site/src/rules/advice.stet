@@ -15,11 +15,13 @@ pub type Advice =
 // Every turn of a valve that this suggests is toward the best settings, so it can't go in circles.
 pub fn next_step(work: Job) -> Advice {
   spec found = verdict.judge(work.visit, work.settings)
-  claim if found.findings.has(:starved_and_too_cool) { result != :heat_water }
-  claim (result == :hand_over)
-    == (work.is_settled()
-      and found.outcome == :balanced
-      and work.visit.home.holds_none_back(work.settings))
+  spec is_fair = work.visit.home.holds_none_back(work.settings)
+  claim (result == :hand_over) == (work.is_settled() and found.outcome == :balanced and is_fair)
+
+  // Where the valves are wrong as well as the water, they come first.
+  claim if found.findings.has(:starved_and_too_cool) or not is_fair {
+    result is :wait | :measure(_) | :open(_) | :throttle(_, _)
+  }
 
   if not work.is_settled() { return :wait }
 
@@ -38,6 +40,8 @@ pub fn next_step(work: Job) -> Advice {
 }
 
 fn valve_tip(work: Job, findings: [Finding], held_back: [Int]) -> Advice {
+  claim result is :open(_) | :throttle(_, _)
+
   var could_spare = List<Int>()
   for index, finding in findings {
     if finding is :shut_off | :starved | :starved_and_too_cool or held_back.has(index) {

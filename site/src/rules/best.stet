@@ -35,8 +35,7 @@ fn first_wanting(home: House, flow: Flow, water: Water) -> Int? {
 
   for index, room in home.rooms {
     // An undersized radiator can't warm its room, but the goal mustn't rely on starving it.
-    is_stinted =
-      room.is_undersized() and flow.through(index) < room.fair_share()
+    is_stinted = room.is_undersized() and flow.through(index) < room.fair_share()
     if is_stinted or home.is_short(index, flow, water) { return index }
   }
 

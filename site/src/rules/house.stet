@@ -137,6 +137,7 @@ pub spec fn House.holds_none_back(self, settings: Settings) -> Bool {
 
 // The cold rooms whose radiators are too small, and which the valves make colder still.
 pub fn House.held_back_rooms(self, settings: Settings) -> List<Int> {
+  claim result.is_empty() == @holds_none_back(settings)
   claim every index: Int {
     result.has(index) == (0 <= index < @rooms.size and @holds_back(index, settings))
   }
@@ -144,6 +145,9 @@ pub fn House.held_back_rooms(self, settings: Settings) -> List<Int> {
   flow = @flow(settings.notches)
   var held_back = List<Int>()
   for index, heated in @rooms {
+    invariant every found in held_back { 0 <= found < index and @holds_back(found, settings) }
+    invariant every done in 0..index { held_back.has(done) or not @holds_back(done, settings) }
+
     if not heated.is_undersized() or settings.notches[index] == valve.closed { continue }
     air = @settled_air(index, flow, settings.water)
     lost = room.tenths(@fair_air(index, settings.water)) - room.tenths(air)
