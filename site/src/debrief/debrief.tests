@@ -172,3 +172,19 @@ test "a room that's held back is named whatever the outcome" {
     expect text(tab, ".held-back").ends_with("at 13.5°, where a fair share of water gives 14.1°.")
   }
 }
+
+test "the longest findings aren't cut off on a phone" {
+  set_time_limit(2m)
+  tab = open_tab("/")
+  tab.resize(360, 740)
+  visit_house(tab, 3)
+  click_times(tab, "Cooler water", 6)
+  tab.click("Hand over")
+  section = tab.bounding_box(css(".room-table"))
+  for (row, words) in [(3, "and water too cool"), (8, "not your fault")] {
+    selector = ".room-table tbody tr:nth-child({row}) .status"
+    expect text(tab, selector).ends_with(words)
+    finding = tab.bounding_box(css(selector))
+    expect finding.x + finding.width <= section.x + section.width
+  }
+}
