@@ -55,6 +55,22 @@ The proofs hold for any house and any settings.
 - Only tested: Working out the most that a radiator can give, and that the goal doesn't rely on
   starving a small one.
 
+**Holding its room back costs the star.**
+- Proved: The rooms that are found held back are just those that fit the definition below. A job
+  earns the star just when it's balanced, has no mark and holds no room back. Any other balanced job
+  earns the tick, and a worse try doesn't lower an award.
+- Only tested: The size of a fair share, and the debrief's sentence with its two temperatures.
+
+**When the water and the valves are both wrong, both are named.**
+- Proved: Below the expert's water, a cold room with an open, big enough radiator is found short of
+  water as well just when these valves would leave it cold at the expert's water.
+
+**The foreman's tips lead to a fair balance.**
+- Proved: He says to hand over just when the house is settled and balanced, with no room held back.
+  While a room is held back or has both findings, he only says to wait, measure or turn a valve.
+- Only tested: That he always has a tip, which valve he picks, and that following him gets there from
+  any settings.
+
 **The debrief has the lowest water that the valves allow.**
 - Proved: That water warms every room with a big enough radiator, and nothing cooler on the dial
   does. There's none just when a valve is closed, or nothing on the dial does. The verdict agrees:
@@ -63,12 +79,13 @@ The proofs hold for any house and any settings.
 
 **Early adjustments are marked.**
 - Proved: A new adjustment is marked just when the house hasn't settled for the settings that it
-  has then. Waiting and clipping leave the marks alone. A mark goes only with its adjustment, if
-  that's taken back before any time passes. A job earns the star just when it's balanced and has no
-  mark, and a worse try doesn't lower an award. A wait brings the house to rest just when every room
-  and pipe gets within 0.05° of where it's heading.
+  has then. Waiting, clipping and handing over leave the marks alone. A mark goes only with its
+  adjustment, if that's taken back before any time passes and before a hand-over. After a hand-over
+  the next click is a new adjustment, and no move changes one that was listed. A wait brings the
+  house to rest just when every room and pipe gets within 0.05° of where it's heading.
 - Only tested: How the temperatures move from step to step, and that any turn of a valve unsettles a
-  settled house.
+  settled house. That opening the debrief records the hand-over, and that this outlasts a reload or a
+  visit to another house, and reaches a second tab.
 
 **Work isn't lost by accident.**
 - Proved: Starting over needs a yes, and so does a new call-out, unless the page has found a record
@@ -80,13 +97,12 @@ The proofs hold for any house and any settings.
 ### Where the proofs stop
 
 - They take the physics as it comes. Where a room settles (`Room.settled_air`), what a radiator can
-  give (`Room.most_watts`) and rounding to a tenth of a degree (`tenths`) are only tested, and a slip
-  in one would change the claims with the code.
+  give (`Room.most_watts`), its fair share (`Room.fair_share`) and rounding to a tenth of a degree
+  (`tenths`) are only tested, and a slip in one would change the claims with the code.
 - They cover calls that return. It isn't proved that the page never panics, and some indexes and
   ranges are checked at run time.
 - No claim says what a view draws, or which house and settings it passes to the rules. Page tests
-  read that back. Saving, the foreman's tips, the call-outs and the electricity figures are only
-  tested too.
+  read that back. Saving, the call-outs and the electricity figures are only tested too.
 
 The tests of pressures and settling draw from all three set houses and the call-outs, with any
 settings.
