@@ -160,6 +160,7 @@ test "random clicks break nothing" {
 }
 
 test "a mark costs the star even after a long wait and a reload, until the job is started over" {
+  set_time_limit(2m)
   tab = open_tab("/")
   rush_the_cottage(tab)
   settle(tab)

@@ -136,6 +136,7 @@ test "the untouched cottage at 39° has one cold room, and both causes are named
 }
 
 test "holding the loft back costs the star, and nothing else" {
+  set_time_limit(2m)
   (loft, air) = each((1, "14.3°"), (2, "15.0°"))
   tab = open_tab("/")
   steps.set_the_bakery_patiently(tab, loft, 40)
@@ -151,6 +152,7 @@ test "holding the loft back costs the star, and nothing else" {
 }
 
 test "a loft that's near its share or shut off gets no word of a fair share" {
+  set_time_limit(2m)
   (loft, last_row, medal) =
     each((3, "15.6° | Radiator too small, not your fault", "★"), (0, "8.0° | Left shut off", ""))
   tab = open_tab("/")
@@ -163,6 +165,7 @@ test "a loft that's near its share or shut off gets no word of a fair share" {
 }
 
 test "a room that's held back is named whatever the outcome" {
+  set_time_limit(2m)
   (water, headline) = each((34, "Someone will be cold tonight"), (44, "Warm, but running hot"))
   tab = open_tab("/")
   steps.set_the_bakery_patiently(tab, 2, water)

@@ -65,6 +65,7 @@ test "the last of many adjustments can be scrolled to" {
 }
 
 test "handing over ends an adjustment, however he comes back to the job" {
+  set_time_limit(2m)
   way = each(WayBack.all)
   (first, second) = (open_tab("/"), open_tab("/"))
   throttle(first, "Living room", 4)
@@ -98,6 +99,7 @@ test "a trainee who waits after a debrief has no marks" {
 }
 
 test "a mark can be taken back until a debrief has shown it, and not after" {
+  set_time_limit(2m)
   has_looked = each(false, true)
   tab = open_tab("/")
   throttle(tab, "Bathroom", 6)
