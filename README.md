@@ -113,18 +113,20 @@ settings.
   end. Closing its valve completely still fails the job, as "Left shut off".
 - **Warm** means at or above the room's target, read to a tenth of a degree. A hot room doesn't fail
   a job.
-- **The goal** is one degree above the coolest water at which every room can have its share. An
-  undersized radiator's **fair share** is the flow that would carry its most watts with a drop of 8°.
+- **The expert's water** is the coolest at which every room can have its share. **The goal** is one
+  degree above that, with the radiators as found. An undersized radiator's **fair share** is the flow
+  that would carry its most watts with a drop of 8°.
 - **Held back** means that a room's radiator is undersized, its valve is open, it settles below its
   target, and it would settle more than 0.5° warmer on its fair share of the same water. Both
   temperatures are read to a tenth first. The top of the debrief gives them, whatever the outcome.
-  It costs the star, and changes no outcome, finding, lowest water, goal or tick.
-- **"Water too cool"** is only found if these valves would warm the room at the expert's water, which
-  is one degree under the goal. If the water is below that and they wouldn't, the room is "Short of
-  water, and water too cool", and counts as one cold room.
-- **The foreman puts the valves first** while a room has that finding or is held back. He says to
-  wait and to measure as usual, and otherwise gives a valve tip, and none about the water or handing
-  over. From any settings, his tips end in a balanced job with no room held back.
+  It costs the star, and changes no outcome, finding, lowest water, goal or tick. While a room is held
+  back, the electricity for "Your valves" is followed by "with a room held back".
+- **"Water too cool"** is only found if these valves would warm the room at the expert's water. If
+  the water is below that and they wouldn't, the room is "Short of water, and water too cool", and
+  counts as one cold room.
+- **The foreman puts the valves before the water** while a room has that finding or is held back. He
+  says to wait, to measure and to change a wrong radiator as usual, and otherwise gives a valve tip,
+  and none about the water or handing over.
 - **Settled** means that every room and pipe is within 0.05° of where it's heading. That's looked at
   after each five minutes, so even the smallest change needs a wait, unless it's undone at once. An
   installer can't know that a change was small until he has waited.
@@ -137,6 +139,40 @@ settings.
 - **The physics is simplified.** It's always -3° outside, pipes lose no heat, the pump has one speed,
   and rooms settle faster than real ones. A room trades heat with a house that's taken to be at that
   room's target, and not with its real neighbors. Don't size a real system by it.
+
+## Changing a radiator
+
+- **A room is offered** its original, and each size from 1000 W to 8000 W, in steps of 500 W, that's
+  bigger than the original and wouldn't be undersized there. The list has the room's loss, and the
+  most that each size can give with water at the goal. It recommends none.
+- **Fitting takes no time,** and leaves the valves, flows, thermometers and readings alone. It's an
+  adjustment, which is marked, continued, taken back and saved as a valve's is. Starting over restores
+  the originals.
+- **The goal never moves.** All else is worked out for the radiators as they stand, including what's
+  undersized, the lowest water, and the expert's valves and water.
+- **The right size** for an undersized radiator's room is the smallest new one on offer with which
+  some setting of the valves meets the goal, with the other radiators as found.
+- **A wrong radiator** is named at the top of the debrief, whatever the outcome. Only what's on the
+  wall at the hand-over counts.
+  - It's **too small** if it replaced an undersized one, and no setting of the valves can now meet the
+    goal. If its room is cold with the valve open, that's "New radiator too small", which counts as a
+    cold room and fails the job.
+  - It's **too big** if it replaced an undersized one, and is more than 1000 W over the right size.
+  - It's **needless** if the original wasn't undersized. Like one that's too big, it costs the star,
+    and changes no outcome or tick.
+- **Two stars** go to a job that earns the star and has replaced an undersized radiator. The job card
+  has the same words in every house.
+- **The foreman,** once the house has settled, deals with a wrong radiator before any valve, water or
+  hand-over, taking rooms in the debrief's order. He names the right size, or says to put the original
+  back.
+
+These must always hold:
+- In every house with an undersized radiator, there's a right size, and two stars can be earned. No
+  job with a wrong radiator earns any star.
+- An original undersized radiator whose valve is open never fails a job. A room whose radiator is
+  undersized or too small is never found short of water.
+- From any settings and radiators, following the foreman ends in a balanced job with no room held back
+  and no wrong radiator.
 
 ## The code
 
