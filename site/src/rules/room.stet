@@ -41,6 +41,8 @@ pub fn Room.on_microbore(self, meters: Int) -> Room {
   Room { ..self, tail_bore: :microbore, tail_meters: meters }
 }
 
+pub fn Room.with_radiator(self, watts: Int) -> Room { Room { ..self, catalog_watts: watts } }
+
 pub fn Room.target(self) -> Int { @kind.target }
 
 // Thermometers read to a tenth of a degree, and a room is judged by what they'd read.
@@ -48,12 +50,14 @@ pub fn tenths(degrees: F64) -> Int { (degrees * 10.0).round().to_int_clamped(-10
 
 pub fn Room.is_warm_at(self, air: F64) -> Bool { tenths(air) >= @target() * 10 }
 
-// The most that the radiator could give the room at its target, with water at the design
-// temperature from end to end. No flow is fast enough to beat that.
-pub fn Room.most_watts(self) -> Int {
-  excess = F64(design_water - @target())
+// The most that the radiator could give the room at its target, with water this hot from end to
+// end. No flow is fast enough to beat that.
+pub fn Room.most_watts_at(self, water: Int) -> Int {
+  excess = F64(water - @target())
   (F64(@catalog_watts) * (excess / catalog_excess).pow(exponent)).round().to_int_clamped()
 }
+
+pub fn Room.most_watts(self) -> Int { @most_watts_at(design_water) }
 
 pub fn Room.is_undersized(self) -> Bool { @most_watts() < @heat_loss }
 
