@@ -73,5 +73,6 @@ fn describe(home: House, made: Adjustment) -> Text {
   match made.control {
     :valve(room) => "{home.rooms[room].name} valve, {made.from} → {made.to}"
     :heat_pump => "Water, {made.from}° → {made.to}°"
+    :radiator(room) => "{home.rooms[room].name} radiator, {made.from} W → {made.to} W"
   }
 }

@@ -40,7 +40,7 @@ fn worth_a_visit(take home: House) -> Visit? {
 
   name = home.rooms[try most_starved(home, as_found)].name.lower_ascii()
   complaint = "We have to wear coats in the {name}. Is the heat pump broken?"
-  Visit { complaint, home, as_found, best }
+  Visit.with_best(complaint, home, as_found, best)
 }
 
 // Of the rooms that balancing could warm, the one that's farthest below its target.

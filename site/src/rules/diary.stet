@@ -17,6 +17,7 @@ pub type Move =
   | clip(Spot)
   | wait(Steps)
   | hand_over
+  | fit(room: Size, watts: Int)
 
 pub Move is Json
 
@@ -30,6 +31,13 @@ pub fn perform(edit work: Job, move: Move) {
   }
 
   claim work.settings.water == if move is :set_water(water) { water } else { was.water }
+  claim work.visit.home == match move {
+    :fit(room, watts) if old work.visit.offers(room, watts) =>
+      old work.visit.home.with_radiator(room, watts)
+    else => old work.visit.home
+  }
+
+  claim work.visit.goal() == old work.visit.goal()
   claim if move is :clip(_) | :wait(_) | :hand_over { work.adjustments == old work.adjustments }
 
   // Handing over lists every adjustment and passes no time, and no move changes what's been listed.
@@ -39,7 +47,7 @@ pub fn perform(edit work: Job, move: Move) {
 
   claim work.keeps_listed(old work)
 
-  // Saved text can be edited by hand, and so may name a room that isn't there.
+  // Saved text can be edited by hand, and so may name a room or a size that isn't there.
   room_count = work.visit.home.rooms.size
   match move {
     :turn(room, notch) => if room < room_count { work.turn_valve(room, notch) }
@@ -47,6 +55,7 @@ pub fn perform(edit work: Job, move: Move) {
     :clip(spot) => if spot.room < room_count { work.toggle_clip(spot) }
     :wait(steps) => for _ in 0..steps { work.wait_a_step() }
     :hand_over => work.hand_over()
+    :fit(room, watts) => if work.visit.offers(room, watts) { work.fit_radiator(room, watts) }
   }
 }
 

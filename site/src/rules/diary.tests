@@ -7,11 +7,26 @@ test "a job that's rebuilt from its diary is the same job" (moves: List<Move>) {
     write(edit written, move)
   }
 
-  expect replay(work.visit, json.decode<List<Move>>(json.encode(written))) == work
+  expect replay(visits.cottage(), json.decode<List<Move>>(json.encode(written))) == work
 }
 
 test "waits are joined, up to the longest that can be written" {
   var written: List<Move> = [:wait(499)]
   for _ in 0..3 { write(edit written, :wait(1)) }
   expect written == [:wait(500), :wait(2)]
+}
+
+test "a fitting is saved, and a size or a room that isn't on offer is ignored" {
+  (room, watts, fitted) = each(
+    (7, 3500, 3500),
+    (7, 1500, 1700),
+    (7, 3200, 1700),
+    (7, 8500, 1700),
+    (7, -500, 1700),
+    (8, 3500, 1700),
+  )
+  saved = json.encode<List<Move>>([:fit(room, watts)])
+  work = replay(visits.townhouse(), json.decode<List<Move>>(saved))
+  expect work.visit.home.rooms[7].catalog_watts == fitted
+  expect work.adjustments.is_empty() == (fitted == 1700)
 }

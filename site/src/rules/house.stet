@@ -18,7 +18,7 @@ const forgiven_tenths = 5
 // The temperature of the water that leaves the heat pump, in whole degrees.
 pub type Water = Int where coolest_water <= it <= hottest_water
 
-// All that an installer can change. There's a notch for each room.
+// The valves and the dial. There's a notch for each room.
 pub data Settings { notches: List<Notch>, water: Water }
 
 pub data House {
@@ -32,6 +32,12 @@ pub fn House.floor_count(self) -> Int { @rooms.size.ceil_div(@rooms_per_floor) }
 pub fn House.floor_of(self, index: Int) -> Int { index / @rooms_per_floor }
 
 pub fn House.column_of(self, index: Int) -> Int { index % @rooms_per_floor }
+
+pub fn House.with_radiator(self, index: Int, watts: Int) -> House {
+  var changed = copy self
+  changed.rooms[index].catalog_watts = watts
+  changed
+}
 
 pub fn House.flow(self, notches: [Notch]) -> Flow {
   claim every index, notch in notches {

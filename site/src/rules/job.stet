@@ -21,17 +21,23 @@ pub type Job {
   // Where the readings are heading. It's kept because it's slow to work out at every step.
   settled: List<Reading>,
 }
-  // The stored readings always belong to the present settings.
+  // The stored readings always belong to the present settings and radiators.
   claim identical(@settled, resting_readings(@visit.home, @settings))
   claim @settled.size == @visit.home.rooms.size
   claim every index, reading in @settled {
     identical(reading.air, judged_air(@visit.home, @settings, index))
   }
   // A verdict depends on these alone, so a trainee gains nothing by when he asks for it.
-  claim every method { identical(@visit, old @visit) }
+  claim every method except [fit_radiator] { identical(@visit, old @visit) }
   claim every pub method except [turn_valve, set_water] { identical(@settings, old @settings) }
+  // The goal never moves, and nor does the record of how the house was found.
+  claim every method {
+    identical(@visit, Visit { ..old @visit, home: @visit.home, best: @visit.best })
+  }
   // Waiting, clipping and handing over leave the adjustments and their marks alone.
-  claim every pub method except [turn_valve, set_water] { @adjustments == old @adjustments }
+  claim every pub method except [turn_valve, set_water, fit_radiator] {
+    @adjustments == old @adjustments
+  }
   // Once time has passed since an adjustment, nothing can change it or take it off the list.
   claim every pub method {
     every index, made in old @adjustments {
@@ -138,6 +144,22 @@ pub fn Job.set_water(edit self, water: Water) {
   if from == water { return }
   @note_change(:heat_pump, from, water)
   @settings.water = water
+  @settled = resting_readings(@visit.home, @settings)
+}
+
+pub fn Job.fit_radiator(edit self, room: Int, watts: Int) {
+  require @visit.offers(room, watts)
+  spec was = old @visit.home.rooms[room].catalog_watts
+
+  // No other radiator changes, and nor does a pipe or a thermometer.
+  claim @visit.home == old @visit.home.with_radiator(room, watts)
+  claim identical(@kit, old @kit)
+  claim logs_click(old self, @adjustments, :radiator(room), was, watts)
+
+  from = @visit.home.rooms[room].catalog_watts
+  if from == watts { return }
+  @note_change(:radiator(room), from, watts)
+  @visit.fit(room, watts)
   @settled = resting_readings(@visit.home, @settings)
 }
 

@@ -1,10 +1,18 @@
-import ./samples { AnyHouse }
+import ./catalog
+import ./samples { AnyHouse, AnySize }
 import ./thermometers { Side }
 
 // This wraps round in a smaller house.
 type AnyRoom = Int where 0 <= it <= 8
 type Steps = Int where 0 <= it <= 80
-type Act = turn(AnyRoom, Notch) | set_water(Water) | clip(AnyRoom, Side) | wait(Steps) | hand_over
+
+type Act =
+  | turn(AnyRoom, Notch)
+  | set_water(Water)
+  | clip(AnyRoom, Side)
+  | wait(Steps)
+  | hand_over
+  | fit(AnyRoom, AnySize)
 
 fn settle(edit job: Job) {
   for _ in 0..12 * 60 / step_minutes {
@@ -25,6 +33,10 @@ fn after(visit: Visit, acts: [Act]) -> Job {
       :clip(room, side) => job.toggle_clip(Spot { room: room % room_count, side })
       :wait(steps) => for _ in 0..steps { job.wait_a_step() }
       :hand_over => job.hand_over()
+      :fit(room, size) => {
+        sizes = catalog.on_offer(visit.original.rooms[room % room_count])
+        job.fit_radiator(room % room_count, sizes[size % sizes.size])
+      }
     }
   }
 
@@ -50,22 +62,24 @@ test "whatever was done, the rooms come to rest at the temperatures that are jud
   expect job.is_settled()
 }
 
-test "the log leads from the settings that were found to those that were left" (
+test "the log leads from the settings and radiators that were found to those that were left" (
   sample: AnyHouse,
   acts: List<Act>,
 ) {
   set_time_limit(2m)
   job = after(sample.visit(), acts)
   var settings = copy job.visit.as_found
+  var rooms = copy job.visit.original.rooms
   for change in job.adjustments {
     expect change.from != change.to
     match change.control {
       :valve(room) => expect replace(edit settings.notches[room], change.to) == change.from
       :heat_pump => expect replace(edit settings.water, change.to) == change.from
+      :radiator(room) => expect replace(edit rooms[room].catalog_watts, change.to) == change.from
     }
   }
 
-  expect settings == job.settings
+  expect settings == job.settings and rooms == job.visit.home.rooms
   expect marks(job).first() != true
 }
 
@@ -175,5 +189,48 @@ test "however little a valve changed, going straight on to another is too early"
   for room, notch in nudged {
     next = (room + 1) % nudged.size
     expect marks(after(visit, [:turn(room, notch), :turn(next, nudged[next])])) == [false, true]
+  }
+}
+
+test "fitting moves no reading, flow or goal, and two fittings with no wait are one adjustment" {
+  var job = after(visits.townhouse(), [:clip(7, :outlet), :wait(2)])
+  before = copy job
+  job.fit_radiator(7, 3000)
+  job.fit_radiator(7, 3500)
+  expect (job.now, job.past, job.kit) == (before.now, before.past, before.kit)
+  expect job.flow() == before.flow() and job.visit.goal() == 40
+  expect not job.is_settled()
+  expect job.adjustments
+    == [Adjustment { minute: 10, control: :radiator(7), from: 1700, to: 3500, was_early: false }]
+
+  job.fit_radiator(7, 1700)
+  expect job == before
+}
+
+test "a fitting is marked, and ended by a wait or a hand-over, as a turn of a valve is" {
+  var job = after(visits.townhouse(), [:turn(0, 4)])
+  job.fit_radiator(7, 3500)
+  if each(true, false) { job.wait_a_step() } else { job.hand_over() }
+  job.fit_radiator(7, 1700)
+  expect job.adjustments.map(it => (it.from, it.to)) == [(8, 4), (1700, 3500), (3500, 1700)]
+  expect marks(job) == [false, true, true]
+}
+
+test "the expert's water follows the radiators, and the goal doesn't" {
+  (watts, water) = each((1700, 39), (2500, 41), (3000, 40), (3500, 39))
+  var job = Job(visits.townhouse())
+  job.fit_radiator(7, watts)
+  expect (job.visit.best.water, job.visit.goal()) == (water, 40)
+}
+
+test "the biggest radiators come to rest in the smallest rooms, after the biggest changes" (
+  sample: AnyHouse,
+) {
+  set_time_limit(2m)
+  var job = Job(sample.visit())
+  for room in 0..job.visit.home.rooms.size { job.fit_radiator(room, 8000) }
+  for water in [60, 30] {
+    job.set_water(water)
+    settle(edit job)
   }
 }

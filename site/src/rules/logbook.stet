@@ -1,6 +1,6 @@
 // The record of what the trainee adjusted, and when.
 
-pub type Control = valve(room: Int) | heat_pump
+pub type Control = valve(room: Int) | heat_pump | radiator(room: Int)
 
 // `was_early` says that the house hadn't settled from the adjustment before.
 pub data Adjustment { minute: Int, control: Control, from: Int, to: Int, was_early: Bool }

@@ -15,6 +15,9 @@ pub fn AnyHouse.visit(self) -> Visit {
   visit
 }
 
+// A position in the list of sizes that a room is offered. It wraps round in a shorter list.
+pub type AnySize = Int where 0 <= it <= 15
+
 const living = Room { name: "Living room", kind: :living, heat_loss: 900, catalog_watts: 4200 }
 const study = Room { name: "Study", kind: :study, heat_loss: 500, catalog_watts: 2200 }
 

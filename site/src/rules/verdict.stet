@@ -22,14 +22,15 @@ pub fn judge(visit: Visit, settings: Settings) -> Verdict {
 
   claim result.findings.size == home.rooms.size
 
-  // The job succeeds just when the water is within a degree of the best, no radiator is shut off,
-  // and every room settles at its target unless its radiator is undersized.
+  // The job succeeds just when the water is within a degree of the best for the original radiators,
+  // no radiator is shut off, and every room settles at its target unless its radiator is
+  // undersized.
   claim (result.outcome == :balanced)
-    == (is_nobody_let_down and settings.water <= visit.best.water + 1)
+    == (is_nobody_let_down and settings.water <= visit.original_best_water + 1)
 
   // However hot the water is, an undersized radiator's room doesn't make it a cold house.
   claim (result.outcome == :running_hot)
-    == (is_nobody_let_down and settings.water > visit.best.water + 1)
+    == (is_nobody_let_down and settings.water > visit.original_best_water + 1)
   claim (result.outcome == :left_cold) == not is_nobody_let_down
 
   // What's said of each room is true of it. No two of these can hold at once.

@@ -1,20 +1,53 @@
 // The houses that the trainee is sent to.
 import ./best { best_settings }
-import ./house { House, Settings }
+import ./catalog
+import ./house { House, Settings, Water }
 import ./room { Room }
 
 // The trainee may be this many degrees above the best that's possible.
 const leeway = 1
 
-pub data Visit { complaint: Text, home: House, as_found: Settings, best: Settings }
+pub data Visit {
+  complaint: Text,
+  original: House,
+  as_found: Settings,
+  // The expert's water for the original radiators, which sets the goal.
+  original_best_water: Water,
+  // These two are for the radiators as they stand.
+  home: House,
+  best: Settings,
+}
 
 pub fn Visit.new(complaint: Str, take home: House, take as_found: Settings) -> Visit {
   best = best_settings(home) else panic("every house can be warmed")
-  Visit { complaint, home, as_found, best }
+  Visit.with_best(complaint, home, as_found, best)
+}
+
+// For a caller that has already found the house's best settings.
+pub fn Visit.with_best(complaint: Str, home: House, as_found: Settings, best: Settings) -> Visit {
+  Visit { complaint, original: home, as_found, original_best_water: best.water, home, best }
 }
 
 // The hottest water that counts as a success.
-pub fn Visit.goal(self) -> Int { @best.water + leeway }
+pub fn Visit.goal(self) -> Int { @original_best_water + leeway }
+
+pub fn Visit.offers(self, room: Int, watts: Int) -> Bool {
+  @original.rooms.get(room) is some(found) and catalog.on_offer(found).has(watts)
+}
+
+pub fn Visit.has_new_radiator(self, room: Int) -> Bool {
+  @home.rooms[room].catalog_watts != @original.rooms[room].catalog_watts
+}
+
+pub fn Visit.fit(edit self, room: Int, watts: Int) {
+  require @offers(room, watts)
+  claim identical(self, Visit { ..old self, home: @home, best: @best })
+  claim identical(@home, old @home.with_radiator(room, watts))
+  claim best_settings(@home) == @best
+
+  @home = @home.with_radiator(room, watts)
+  @best = best_settings(@home) else panic("every house can be warmed, with any radiators on offer")
+}
 
 pub fn cottage() -> Visit {
   rooms: List<Room> = [
