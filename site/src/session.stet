@@ -43,6 +43,11 @@ pub fn turn_water(degrees: Int) {
   make(:set_water(water))
 }
 
+pub fn fit_radiator(room: Size, watts: Int) {
+  @waiting = :stopped
+  if watts != @home.rooms[room].catalog_watts { make(:fit(room, watts)) }
+}
+
 pub fn toggle_clip(spot: Spot) { make(:clip(spot)) }
 
 pub fn wait_minutes(minutes: Int) {

@@ -17,6 +17,11 @@ pub fn throttle(tab: BrowserTab, room: Str, notches: Int) {
 
 pub fn clip(tab: BrowserTab, pipe: Str) { tab.click("Thermometer on the {pipe} pipe") }
 
+pub fn fit(tab: BrowserTab, room: Str, size: Str) {
+  tab.click("Change radiator in the {room}")
+  tab.click(css(".sizes .size", text: size))
+}
+
 pub fn settle(tab: BrowserTab) {
   tab.click("Until settled")
   wait(6s)

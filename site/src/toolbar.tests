@@ -87,7 +87,7 @@ test "in a narrow window, Shift+Tab doesn't leave the nursery's valve under the 
   tab.resize(600, 700)
   steps.visit_house(tab, 3)
   tab.focus("Thermometer on the Loft return pipe")
-  for _ in 0..8 { tab.press("shift+tab") }
+  for _ in 0..10 { tab.press("shift+tab") }
   expect tab.is_focused("Close the Nursery valve a notch")
   expect not covers_the_focus(tab)
 }

@@ -7,6 +7,7 @@ import ../stepper { Stepper }
 import ../wording { degrees }
 import ./clips { Clips }
 import ./layout
+import ./radiator_menu { RadiatorMenu }
 
 // A room is called hot when it's this far above its target.
 const hot_excess = 3.0
@@ -30,6 +31,7 @@ pub view RoomPanel(index: Int, heated: Room, reading: Reading) {
     </div>
     <Valve index={index} name={heated.name}/>
     <Clips index={index} name={heated.name} reading={reading}/>
+    <RadiatorMenu index={index}/>
   </section>
 }
 
