@@ -97,6 +97,17 @@ test "the survey shows that the loft's radiator can't cover its loss" {
   expect tab.count(css(".survey")) == 0
 }
 
+test "the survey shows which radiator is new, and what it gives" {
+  tab = open_tab("/")
+  visit_house(tab, 3)
+  steps.fit(tab, "Loft", "3500 W")
+  tab.click("Survey")
+  expect cells(tab, ".survey", 1).ends_with("| Nursery | Study | Loft (new 3500 W radiator)")
+
+  // By hand, 3500 W × (26 / 50)^1.3 is 1496 W.
+  expect cells(tab, ".survey", 3).ends_with("| 1496 W")
+}
+
 test "a call-out stays the same house until a new one is asked for" {
   tab = open_tab("/")
   visit_house(tab, 4)

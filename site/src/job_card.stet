@@ -26,6 +26,6 @@ pub view JobCard() {
     </div>
   </section>
   if @shows_survey {
-    <Survey rooms={visit.home.rooms} on.close={@shows_survey = false}/>
+    <Survey visit={visit} on.close={@shows_survey = false}/>
   }
 }

@@ -20,7 +20,7 @@ pub view Walls(heated: Room, air: F64) {
   <path class="furniture" transform="translate(10 {room_height})" d={furniture(heated.kind)}/>
 }
 
-pub view Radiator(heated: Room, reading: Reading, notch: Notch) {
+pub view Radiator(heated: Room, reading: Reading, notch: Notch, is_new: Bool) {
   count = layout.fin_count(heated)
   left = layout.radiator_center - count * fin_width / 2
 
@@ -42,6 +42,12 @@ pub view Radiator(heated: Room, reading: Reading, notch: Notch) {
       rx="4"
       style.--heat="{heat_percent(water)}%"
     />
+  }
+  if is_new {
+    <g class="new-tag" transform="translate({left + count * fin_width + 4} {radiator_top + 9})">
+      <rect x="-19" y="-9" width="38" height="18" rx="5"/>
+      <text>"New"</text>
+    </g>
   }
   <g transform="translate({layout.tail_x(heated, :supply)} {layout.valve_y})">
     // The spindle rises as the valve opens.

@@ -24,6 +24,7 @@
 .size { min-width: 9.5em; font-weight: 600 }
 
 @media (width < 46rem) {
-  .refit { position: static; grid-column: 1 / -1 }
+  .refit { position: static; display: flex; grid-column: 1 / -1; align-items: center; gap: 0.6rem }
+  .fitted { padding: 0.2em 0.6em; border-radius: 0.4em; background: #1c7549; color: #fff; font-weight: 700 }
   .refit > :global(button) { width: auto; height: 2.5em; padding: 0 0.9em; border-radius: 2em; font-size: 0.95em }
 }

@@ -28,5 +28,6 @@ pub view RadiatorMenu(index: Int) {
         </menus.RadioItem>
       }
     </menus.Menu>
+    if visit.has_new_radiator(index) { <span class="fitted narrow-only">"New, {fitted} W"</span> }
   </div>
 }

@@ -33,6 +33,7 @@ pub view Scene() {
             heated={room}
             reading={session.current.now[index]}
             notch={session.settings.notches[index]}
+            is_new={session.current.visit.has_new_radiator(index)}
           />
         </g>
       }

@@ -48,3 +48,21 @@ test "each figure is drawn on its own pipe" {
     expect text(tab, `.flow-label[transform="translate(` + place + `)"]`) == liters
   }
 }
+
+test "the picture tags a new radiator, until the original goes back" {
+  tab = open_tab("/")
+  expect tab.count(css(".new-tag")) == 0
+  steps.fit(tab, "Bedroom", "4000 W")
+  expect text(tab, ".new-tag") == "New"
+  expect tab.count(css(`g[transform="translate(480 104)"] > .new-tag`)) == 1
+  steps.fit(tab, "Bedroom", "3500 W, the original")
+  expect tab.count(css(".new-tag")) == 0
+}
+
+test "on a phone, a room's card says that its radiator is new" {
+  tab = open_tab("/")
+  tab.resize(360, 740)
+  steps.fit(tab, "Bedroom", "4000 W")
+  expect tab.count(css(".fitted")) == 1
+  expect text(tab, "[aria-label=Bedroom] .fitted") == "New, 4000 W"
+}
