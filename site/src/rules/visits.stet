@@ -16,7 +16,7 @@ pub data Visit {
   // These two are for the radiators as they stand.
   home: House,
   best: Settings,
-}
+} where home.rooms.size == original.rooms.size
 
 pub fn Visit.new(complaint: Str, take home: House, take as_found: Settings) -> Visit {
   best = best_settings(home) else panic("every house can be warmed")

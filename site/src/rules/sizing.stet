@@ -1,0 +1,126 @@
+// Judges the radiators that the trainee has fitted. That doesn't depend on his valves or water.
+import ./best { best_settings }
+import ./catalog
+import ./visits { Visit }
+
+// A new radiator may be this many watts over the right size.
+const forgiven_watts = 1000
+
+pub type Mistake = too_small | too_big | needless
+
+// `right_watts` is what belongs there: the right size, or the original if the new one is needless.
+pub data WrongRadiator { room: Int, mistake: Mistake, right_watts: Int }
+
+// The specs are what the claims mean. No code calls them, so a slip in it can't change a claim.
+pub spec fn replaced_undersized(visit: Visit, room: Int) -> Bool {
+  require 0 <= room < visit.home.rooms.size
+
+  found = visit.original.rooms[room]
+  found.most_watts() < found.heat_loss
+    and visit.home.rooms[room].catalog_watts != found.catalog_watts
+}
+
+// With the radiators as they stand, even an expert needs water that's hotter than the goal.
+pub spec fn misses_goal(visit: Visit, room: Int) -> Bool {
+  require 0 <= room < visit.home.rooms.size
+
+  replaced_undersized(visit, room) and visit.best.water > visit.original_best_water + 1
+}
+
+spec fn would_do(visit: Visit, room: Int, watts: Int) -> Bool {
+  require 0 <= room < visit.home.rooms.size
+
+  catalog.is_new_size(visit.original.rooms[room], watts)
+    and best_settings(visit.original.with_radiator(room, watts)) is some(best)
+    and best.water <= visit.original_best_water + 1
+}
+
+spec fn is_mistake(visit: Visit, room: Int, mistake: Mistake) -> Bool {
+  require 0 <= room < visit.home.rooms.size
+
+  (found, fitted) = (visit.original.rooms[room], visit.home.rooms[room].catalog_watts)
+  match mistake {
+    :too_small => misses_goal(visit, room)
+    :too_big => replaced_undersized(visit, room)
+      and not misses_goal(visit, room)
+      and fitted > right_size(visit, room) + 1000
+    :needless => fitted != found.catalog_watts and found.most_watts() >= found.heat_loss
+  }
+}
+
+pub spec fn has_none_wrong(visit: Visit) -> Bool {
+  every room in 0..visit.home.rooms.size {
+    every mistake: Mistake { not is_mistake(visit, room, mistake) }
+  }
+}
+
+// The smallest new radiator with which the goal can be met, with the others as they were found.
+pub fn right_size(visit: Visit, room: Int) -> Int {
+  require 0 <= room < visit.home.rooms.size
+  claim would_do(visit, room, result)
+  claim every watts: Int { watts >= result or not would_do(visit, room, watts) }
+
+  for watts in catalog.new_sizes(visit.original.rooms[room]) {
+    best = best_settings(visit.original.with_radiator(room, watts)) else continue
+    if best.water <= visit.goal() { return watts }
+  }
+
+  panic("every undersized radiator's room has a right size")
+}
+
+pub fn has_replaced_undersized(visit: Visit, room: Int) -> Bool {
+  visit.has_new_radiator(room) and visit.original.rooms[room].is_undersized()
+}
+
+pub fn is_too_small(visit: Visit, room: Int) -> Bool {
+  has_replaced_undersized(visit, room) and visit.best.water > visit.goal()
+}
+
+// They're in the order of the rooms, as the debrief's table is.
+pub fn wrong_radiators(visit: Visit) -> List<WrongRadiator> {
+  claim result.is_empty() == has_none_wrong(visit)
+  claim every wrong in result { is_true_of(visit, wrong) }
+  claim every room in 0..visit.home.rooms.size {
+    every mistake: Mistake {
+      if is_mistake(visit, room, mistake) {
+        any wrong in result { wrong.room == room }
+      }
+    }
+  }
+
+  claim every later in 1..result.size { result[later - 1].room < result[later].room }
+
+  var found = List<WrongRadiator>()
+  for room in 0..visit.home.rooms.size {
+    if wrong_radiator_in(visit, room) is some(wrong) { found.push(wrong) }
+  }
+
+  found
+}
+
+pub spec fn is_true_of(visit: Visit, wrong: WrongRadiator) -> Bool {
+  0 <= wrong.room < visit.home.rooms.size
+    and is_mistake(visit, wrong.room, wrong.mistake)
+    and wrong.right_watts
+      == if wrong.mistake == :needless {
+        visit.original.rooms[wrong.room].catalog_watts
+      } else {
+        right_size(visit, wrong.room)
+      }
+}
+
+fn wrong_radiator_in(visit: Visit, room: Int) -> WrongRadiator? {
+  if not visit.has_new_radiator(room) { return none }
+  original = visit.original.rooms[room]
+  if not original.is_undersized() {
+    return WrongRadiator { room, mistake: :needless, right_watts: original.catalog_watts }
+  }
+
+  right_watts = right_size(visit, room)
+  if is_too_small(visit, room) {
+    return WrongRadiator { room, mistake: :too_small, right_watts }
+  }
+
+  if visit.home.rooms[room].catalog_watts <= right_watts + forgiven_watts { return none }
+  WrongRadiator { room, mistake: :too_big, right_watts }
+}
