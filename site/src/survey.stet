@@ -33,7 +33,12 @@ pub view Survey(visit: Visit, on.close) {
 fn lines(visit: Visit) -> List<Line> {
   List.filled_by(visit.home.rooms.size, index => {
     heated = visit.home.rooms[index]
-    note = if visit.has_new_radiator(index) { " (new {heated.catalog_watts} W radiator)" } else { "" }
+    note = if visit.has_new_radiator(index) {
+      " (new {heated.catalog_watts} W radiator)"
+    } else {
+      ""
+    }
+
     Line {
       name: "{heated.name}{note}",
       loss: "{heated.heat_loss} W",

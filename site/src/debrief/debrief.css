@@ -4,7 +4,7 @@
 .outcome :global(svg) { flex: none; width: 2.5rem; height: 2.5rem }
 .outcome h2 { margin: 0; font-size: 1.5rem; outline: none }
 .outcome p { margin: 0; color: inherit }
-.timing, .held-back { font-weight: 700 }
+.timing, .held-back, .wrong-radiator { font-weight: 700 }
 .balanced { background: #1c7549 }
 .running_hot { background: #b8431a }
 .left_cold { background: #26589e }

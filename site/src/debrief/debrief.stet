@@ -3,6 +3,7 @@ import icons { Icon }
 import widgets/dialog
 import ../rules/job { Job }
 import ../rules/progress { Address }
+import ../rules/sizing { WrongRadiator }
 import ../rules/verdict { Outcome, Verdict }
 import ../session
 import ../wording { degrees }
@@ -25,6 +26,9 @@ pub view Debrief(work: Job) {
       <div>
         <h2 tabindex="-1" autofocus>{headline(@judged.outcome)}</h2>
         <p>{summary(work, @judged)}</p>
+        for wrong in sizing.wrong_radiators(work.visit) key wrong.room {
+          <p class="wrong-radiator">{wrong_radiator_note(work, wrong)}</p>
+        }
         for room in work.held_back_rooms() { <p class="held-back">{held_back_note(work, room)}</p> }
         <Timing work={work}/>
       </div>
@@ -86,4 +90,14 @@ fn held_back_note(work: Job, room: Int) -> Text {
   "The {home.rooms[room].name.lower_ascii()}'s radiator is too small, which isn't your fault. "
     + "But your valves hold it at {degrees(home.settled_air(room, work.flow(), water))}, "
     + "where a fair share of water gives {degrees(home.fair_air(room, water))}."
+}
+
+fn wrong_radiator_note(work: Job, wrong: WrongRadiator) -> Text {
+  heated = work.visit.home.rooms[wrong.room]
+  (name, fitted, right) = (heated.name.lower_ascii(), heated.catalog_watts, wrong.right_watts)
+  match wrong.mistake {
+    :too_small => "With {fitted} W in the {name}, no valves can meet the goal. Fit {right} W."
+    :too_big => "The {name} didn't need {fitted} W. {right} W would do."
+    :needless => "The {name}'s radiator was big enough. Balancing would have done."
+  }
 }

@@ -64,6 +64,7 @@ table describe(finding: Finding) -> Str {
   :warm                 => "Warm"
   :shut_off             => "Left shut off"
   :undersized           => "Radiator too small, not your fault"
+  :new_too_small        => "New radiator too small"
   :water_too_cool       => "Water too cool"
   :starved              => "Short of water"
   :starved_and_too_cool => "Short of water, and water too cool"
@@ -72,7 +73,7 @@ table describe(finding: Finding) -> Str {
 table tone(finding: Finding) -> Literal {
   :warm       => "success"
   :undersized => "muted"
-  :shut_off or :water_too_cool or :starved or :starved_and_too_cool => "danger"
+  :shut_off or :new_too_small or :water_too_cool or :starved or :starved_and_too_cool => "danger"
 }
 
 fn sizing_note(heated: Room) -> Text {

@@ -2,11 +2,19 @@
 // depend on where the rooms settle.
 import ./house { Settings }
 import ./network { Flow }
+import ./sizing
 import ./valve
 import ./visits { Visit }
 
 // Why a room is as it is. Only the last two put it down to the balancing.
-pub type Finding = warm | shut_off | undersized | water_too_cool | starved | starved_and_too_cool
+pub type Finding =
+  | warm
+  | shut_off
+  | undersized
+  | new_too_small
+  | water_too_cool
+  | starved
+  | starved_and_too_cool
 
 pub type Outcome = balanced | running_hot | left_cold
 
@@ -38,22 +46,24 @@ pub fn judge(visit: Visit, settings: Settings) -> Verdict {
     is_open = settings.notches[index] != valve.closed
     is_cold = not home.reaches_target(index, solved, settings.water)
     is_big_enough = room.most_watts() >= room.heat_loss
-    is_let_down = is_open and is_cold and is_big_enough
+    misses_goal = sizing.misses_goal(visit, index)
+    is_let_down = is_open and is_cold and is_big_enough and not misses_goal
     is_too_cool = settings.water < visit.best.water
     has_its_share = home.reaches_target(index, solved, visit.best.water)
     match result.findings[index] {
       :shut_off => not is_open
       :warm => is_open and not is_cold
       :undersized => is_open and is_cold and not is_big_enough
+      :new_too_small => is_open and is_cold and is_big_enough and misses_goal
       :water_too_cool => is_let_down and is_too_cool and has_its_share
       :starved => is_let_down and not is_too_cool
       :starved_and_too_cool => is_let_down and is_too_cool and not has_its_share
     }
   }
 
-  // An undersized radiator is never blamed on the balancing.
+  // Neither an undersized radiator nor a new one that's too small is blamed on the balancing.
   claim every index, room in home.rooms {
-    if room.is_undersized() {
+    if room.is_undersized() or sizing.misses_goal(visit, index) {
       result.findings[index] is not :starved | :starved_and_too_cool
     }
   }
@@ -98,7 +108,7 @@ pub fn Finding.is_fault(self) -> Bool {
 
   match self {
     :warm | :undersized => false
-    :shut_off | :water_too_cool | :starved | :starved_and_too_cool => true
+    :shut_off | :new_too_small | :water_too_cool | :starved | :starved_and_too_cool => true
   }
 }
 
@@ -107,6 +117,7 @@ fn finding_for(visit: Visit, settings: Settings, flow: Flow, index: Int) -> Find
   if settings.notches[index] == valve.closed { return :shut_off }
   if room.is_warm_at(visit.home.settled_air(index, flow, settings.water)) { return :warm }
   if room.is_undersized() { return :undersized }
+  if sizing.is_too_small(visit, index) { return :new_too_small }
   if settings.water >= visit.best.water { return :starved }
   if visit.home.is_short(index, flow, visit.best.water) { return :starved_and_too_cool }
   :water_too_cool

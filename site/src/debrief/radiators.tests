@@ -1,0 +1,102 @@
+import test_tabs { BrowserTab, open_tab }
+import ../steps { refit_the_bakery_patiently, set_patiently, text }
+
+with test_tabs
+
+// Where the house's last room settles, and its finding.
+fn last_room(tab: BrowserTab) -> Text {
+  row = ".room-table tbody tr:last-child"
+  text(tab, "{row} > :nth-child(4), {row} .status")
+}
+
+test "with 3500 W in the loft, nothing is said of an undersized radiator" {
+  set_time_limit(2m)
+  tab = open_tab("/")
+  refit_the_bakery_patiently(tab, [(7, 3500)], 4, 40)
+  tab.click("Hand over")
+  expect last_room(tab) == "19.5° | Warm"
+  expect text(tab, ".outcome h2, .wrong-radiator, .figure") == "Balanced | 39°"
+  said = text(tab, ".debrief").lower_ascii()
+  for words in ["undersized", "too small", "big enough", "bigger"] {
+    expect not said.contains(words)
+  }
+}
+
+test "with the right size, a cold loft is put down to its valve or the water" {
+  set_time_limit(2m)
+  (notch, water, loft, lowest) = each(
+    (4, 40, "18.7° | Short of water", "41°"),
+    (5, 40, "19.2° | Warm", "40°"),
+    (5, 39, "18.8° | Water too cool", "40°"),
+  )
+  tab = open_tab("/")
+  refit_the_bakery_patiently(tab, [(7, 3000)], notch, water)
+  tab.click("Hand over")
+  expect last_room(tab) == loft
+  expect text(tab, ".wrong-radiator, .figure, .entry:last-child .bar") == "{lowest} | 40°"
+}
+
+test "a radiator that's too small is named whatever the outcome, and the goal stays" {
+  set_time_limit(2m)
+  (notch, water, loft, outcome, lowest) = each(
+    (5, 40, "18.2° | New radiator too small", "Someone will be cold tonight", "42°"),
+    (5, 43, "19.4° | Warm", "Warm, but running hot", "42°"),
+    (0, 40, "8.0° | Left shut off", "Someone will be cold tonight", "None"),
+  )
+  tab = open_tab("/")
+  refit_the_bakery_patiently(tab, [(7, 2500)], notch, water)
+  expect text(tab, ".goal strong") == "40° or cooler"
+  tab.click("Hand over")
+  expect last_room(tab) == loft
+  expect text(tab, ".outcome h2, .figure") == "{outcome} | {lowest}"
+  expect text(tab, ".outcome .wrong-radiator")
+    == "With 2500 W in the loft, no valves can meet the goal. Fit 3000 W."
+  summary = text(tab, ".outcome h2 + p")
+  expect summary.starts_with("1 room will settle needlessly cold.") == (water == 40)
+  expect summary.ends_with("the goal was 40° or cooler.")
+}
+
+test "a radiator that's too big or needless is named, and the job is still balanced" {
+  set_time_limit(2m)
+  (watts, nursery, air, note) = each(
+    (4000, 1900, "20.2°", ""),
+    (4500, 1900, "20.7°", "The loft didn't need 4500 W. 3000 W would do."),
+    (3500, 2500, "19.5°", "The nursery's radiator was big enough. Balancing would have done."),
+  )
+  tab = open_tab("/")
+  refit_the_bakery_patiently(tab, [(7, watts), (5, nursery)], 4, 40)
+  tab.click("Hand over")
+  expect text(tab, ".outcome h2") == "Balanced" and last_room(tab) == "{air} | Warm"
+  expect text(tab, ".outcome .wrong-radiator") == note
+}
+
+test "every wrong radiator is named, in the order of the rooms" {
+  set_time_limit(2m)
+  tab = open_tab("/")
+  refit_the_bakery_patiently(tab, [(7, 8000), (1, 3000)], 4, 40)
+  tab.click("Hand over")
+  expect text(tab, ".outcome .wrong-radiator")
+    == "The dining room's radiator was big enough. Balancing would have done. | "
+      + "The loft didn't need 8000 W. 3000 W would do."
+}
+
+test "no radiator makes up for the cottage bedroom's lack of water" {
+  tab = open_tab("/")
+  set_patiently(tab, :cottage, [(3, 8000)], [], 41)
+  tab.click("Hand over")
+  expect last_room(tab) == "17.9° | Short of water"
+  expect text(tab, ".outcome .wrong-radiator")
+    == "The bedroom's radiator was big enough. Balancing would have done."
+}
+
+test "a needless radiator lowers the expert's water, and not the goal" {
+  set_time_limit(2m)
+  tab = open_tab("/")
+  set_patiently(tab, :cottage, [(3, 4000)], [4, 3, 2, 5], 41)
+  tab.click("Hand over")
+  expect last_room(tab) == "20.1° | Warm"
+  expect text(tab, ".outcome h2, .entry:last-child .bar") == "Balanced | 39°"
+  expect text(tab, ".outcome h2 + p").ends_with("the goal was 41° or cooler.")
+  expect text(tab, ".outcome .wrong-radiator")
+    == "The bedroom's radiator was big enough. Balancing would have done."
+}
