@@ -52,5 +52,12 @@ view Medal(award: Award) {
     :unearned => {}
     :balanced => <span class="medal" role="img" aria-label="Balanced">"✓"</span>
     :flawless => <span class="medal star" role="img" aria-label="Balanced with patience">"★"</span>
+    :two_stars => <span
+      class="medal star"
+      role="img"
+      aria-label="Balanced with patience and a new radiator"
+    >
+      "★★"
+    </span>
   }
 }

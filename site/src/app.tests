@@ -67,6 +67,28 @@ test "a patient trainee earns a star, and is sent to the next house" {
   expect text(tab, "[aria-selected=true]") == "14 Alder Road"
 }
 
+test "a well-chosen radiator earns two stars, which outlast a worse try and starting over" {
+  set_time_limit(2m)
+  tab = open_tab("/")
+  steps.refit_the_bakery_patiently(tab, [(7, 3500)], 4, 40)
+  tab.click("Hand over")
+  expect text(tab, ".timing").starts_with("★★ You")
+  tab.click("Back to the valves")
+  expect text(tab, ".medal") == "★★"
+
+  settle(tab)
+  steps.fit(tab, "Loft", "1700 W, the original")
+  tab.click("Hand over")
+  expect text(tab, ".timing").starts_with("★ You")
+  expect cells(tab, ".room-table", 4).ends_with("| 15.9°")
+  tab.click("Back to the valves")
+  tab.click("Start over")
+  tab.click("Discard")
+  steps.look_at_debrief(tab)
+  tab.reload()
+  expect text(tab, ".medal") == "★★"
+}
+
 test "a cold house earns nothing" {
   tab = open_tab("/")
   tab.click("Hand over")

@@ -1,7 +1,7 @@
 .job-card { display: grid; gap: 0.5rem; margin-top: 0.5rem; padding: 0.9rem 1rem; border: 1px solid var(--border); border-radius: 14px; background: var(--card) }
 p { margin: 0 }
 .complaint { font-family: Georgia, serif; font-size: 1.1rem; font-style: italic; line-height: 1.3 }
-.goal { font-size: 0.9rem }
+.goal, .refitting { font-size: 0.9rem }
 strong { color: var(--primary-text) }
 
 @media (width < 68rem) {

@@ -1,4 +1,5 @@
 // What the customer wants, and what counts as done.
+import ./rules/sizing
 import ./session
 import ./survey { Survey }
 
@@ -14,6 +15,11 @@ pub view JobCard() {
       <strong>"{visit.goal()}° or cooler"</strong>
       ". For a star, let each change settle before you make the next, "
       "and give any undersized radiator its fair share of water."
+    </p>
+    <p class="refitting">
+      "Replacing a radiator that was big enough costs the star. For two stars, earn the star and "
+      "replace any undersized one. The new one has to meet the goal, and be no more than "
+      "{sizing.forgiven_watts} W over the smallest that could."
     </p>
     <div class="row">
       <button class="small" on.click={@shows_survey = true}>"Survey"</button>

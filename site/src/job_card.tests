@@ -88,3 +88,12 @@ test "handing over an untouched house leaves no work to discard" {
   tab.click("New house")
   expect not tab.is_visible("Discard")
 }
+
+test "the conditions for two stars don't give away which houses have an undersized radiator" {
+  tab = open_tab("/")
+  visit_house(tab, each(1, 2, 3, 4))
+  expect text(tab, ".refitting")
+    == "Replacing a radiator that was big enough costs the star. For two stars, earn the star and "
+      + "replace any undersized one. The new one has to meet the goal, and be no more than "
+      + "1000 W over the smallest that could."
+}

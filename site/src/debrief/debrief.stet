@@ -51,7 +51,13 @@ pub view Debrief(work: Job) {
 
 // The list of adjustments is a long way down, so its gist goes at the top.
 view Timing(work: Job) {
-  if progress.award_for(work) == :flawless {
+  award = progress.award_for(work)
+
+  if award == :two_stars {
+    <p class="timing">
+      "★★ You let every change settle before the next, and chose the new radiator well."
+    </p>
+  } else if award == :flawless {
     <p class="timing">"★ You let every change settle before the next."</p>
   } else if work.early_count() > 0 {
     <p class="timing">"You made {work.early_count().with_noun("adjustment")} too early."</p>

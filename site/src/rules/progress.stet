@@ -3,6 +3,7 @@ import json { Json }
 import ./call_out
 import ./diary { Move }
 import ./job { Job }
+import ./sizing
 import ./verdict
 import ./visits { Visit }
 
@@ -13,8 +14,9 @@ pub table Address | title: Str {
   call_out        | "Call-out"
 }
 
-// A flawless job is a balanced one with no adjustment made too early, and no room held back.
-pub type Award = unearned | balanced | flawless
+// From the lowest up. A flawless job is a balanced one with no adjustment made too early, no room
+// held back and no wrong radiator. For two stars, it has also replaced an undersized radiator.
+pub type Award = unearned | balanced | flawless | two_stars
 
 pub data Record { moves: List<Move> = [], award: Award = :unearned }
 
@@ -73,8 +75,9 @@ pub fn Progress.take_next_call_out(edit self) {
 // A worse try never takes an award away.
 pub fn Progress.earn(edit self, award: Award) {
   spec earned = old @record_at(@address).award
-  claim @record_at(@address).award
-    == if earned == :flawless or award == :unearned { earned } else { award }
+  spec is_worse =
+    earned == :two_stars or award == :unearned or (earned, award) == (:flawless, :balanced)
+  claim @record_at(@address).award == if is_worse { earned } else { award }
   claim @differs_only_at(old self, old @address)
 
   edit record = @here()
@@ -85,11 +88,23 @@ pub fn award_for(work: Job) -> Award {
   spec is_balanced = verdict.judge(work.visit, work.settings).outcome == :balanced
   spec is_unmarked = every made in work.adjustments { not made.was_early }
   spec is_fair = work.visit.home.holds_none_back(work.settings)
-  claim (result == :flawless) == (is_balanced and is_unmarked and is_fair)
+  spec earns_a_star = is_balanced and is_unmarked and is_fair and sizing.has_none_wrong(work.visit)
+  spec has_upsized = any room in 0..work.visit.home.rooms.size {
+    sizing.replaced_undersized(work.visit, room)
+  }
+
+  claim (result == :two_stars) == (earns_a_star and has_upsized)
+  claim (result == :flawless) == (earns_a_star and not has_upsized)
   claim (result == :unearned) == not is_balanced
 
   if work.verdict().outcome != :balanced { return :unearned }
-  if work.early_count() == 0 and work.held_back_rooms().is_empty() { :flawless } else { :balanced }
+  if work.early_count() > 0 or not work.held_back_rooms().is_empty() { return :balanced }
+  if not sizing.wrong_radiators(work.visit).is_empty() { return :balanced }
+  for room in 0..work.visit.home.rooms.size {
+    if sizing.has_replaced_undersized(work.visit, room) { return :two_stars }
+  }
+
+  :flawless
 }
 
 fn Progress.here(edit self) -> edit Record { @records.get_or_insert(@address, Record {}) }

@@ -4,7 +4,7 @@ import ./catalog
 import ./visits { Visit }
 
 // A new radiator may be this many watts over the right size.
-const forgiven_watts = 1000
+pub const forgiven_watts = 1000
 
 pub type Mistake = too_small | too_big | needless
 

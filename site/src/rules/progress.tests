@@ -1,0 +1,69 @@
+import ./house { Settings }
+import ./room
+import ./best
+
+// Makes each change in a settled house, so that none is marked.
+fn patient_job(take visit: Visit, fittings: [(Int, Int)], settings: Settings) -> Job {
+  visit.as_found = settings
+  var work = Job(visit)
+  for (room, watts) in fittings {
+    while not work.is_settled() { work.wait_a_step() }
+    work.fit_radiator(room, watts)
+  }
+
+  work
+}
+
+fn bakery_job(fittings: [(Int, Int)], loft: Int, water: Int) -> Job {
+  settings = Settings { notches: [4, 5, 7, 3, 4, 4, 3, loft], water }
+  patient_job(visits.townhouse(), fittings, settings)
+}
+
+test "the loft's radiator decides the bakery's award" {
+  (watts, notch, water, award) = each(
+    (1700, 4, 40, Award.flawless),
+    (2500, 5, 40, :unearned),
+    (2500, 5, 43, :unearned),
+    (3000, 4, 40, :unearned),
+    (3000, 5, 40, :two_stars),
+    (3500, 4, 40, :two_stars),
+    (3500, 4, 41, :unearned),
+    (4000, 4, 40, :two_stars),
+    (4500, 4, 40, :balanced),
+  )
+  expect award_for(bakery_job([(7, watts)], notch, water)) == award
+}
+
+test "a needless radiator costs the stars, but only while it's on the wall" {
+  expect award_for(bakery_job([(7, 3500), (5, 2500)], 4, 40)) == :balanced
+  expect award_for(bakery_job([(7, 8000), (5, 2500), (7, 3500), (5, 1900)], 4, 40)) == :two_stars
+
+  settings = Settings { notches: [4, 3, 2, 5], water: 41 }
+  expect award_for(patient_job(visits.cottage(), [(3, 4000)], settings)) == :balanced
+  work = patient_job(visits.cottage(), [(3, 4000), (3, 3500)], settings)
+  expect award_for(work) == :flawless
+  expect room.tenths(work.visit.home.settled_air(3, work.flow(), 41)) == 195
+}
+
+test "a mark costs both stars" {
+  var work = bakery_job([(7, 3500)], 4, 41)
+  work.set_water(40)
+  expect award_for(work) == :balanced
+}
+
+// The bakery is the only set house that has one, and it's tested above.
+test "two stars can be earned in every call-out that has an undersized radiator" {
+  set_time_limit(3m)
+  first = 1 + 1000 * each(0..10)
+  for number in first..=min(first + 999, call_out.last_number) {
+    visit = call_out.visit(number)
+
+    // The rules for a new radiator take it that no house has two.
+    expect visit.home.rooms.count(it => it.is_undersized()) <= 1
+    small = visit.home.rooms.find_where(it => it.is_undersized()) else continue
+    right = sizing.right_size(visit, small)
+    expert =
+      best.best_settings(visit.home.with_radiator(small, right)) else panic("it can be warmed")
+    expect award_for(patient_job(visit, [(small, right)], expert)) == :two_stars
+  }
+}
