@@ -2,6 +2,7 @@
 import icons { Icon }
 import ./rules/advice
 import ./rules/job { Job }
+import ./rules/sizing { WrongRadiator }
 import ./session
 
 pub view Foreman(starts_on: Bool) {
@@ -22,6 +23,7 @@ fn tip(work: Job) -> Text {
     :measure(room) => "Measure first. Press the two dashed buttons in the {names[room]} to clip "
       + "a thermometer to each of its pipes."
     :wait => "Once you've set it, let time pass. The pipes answer in minutes, but rooms take hours."
+    :refit(wrong) => refit_tip(names[wrong.room], wrong)
     :open(room) => "The {names[room]} valve is too tight. Open it a little."
     :throttle(room, notch) =>
       "The {names[room]} is taking more than its share, so compare its drop. "
@@ -33,5 +35,13 @@ fn tip(work: Job) -> Text {
     } else {
       "Warm rooms and cool water. Hand it over."
     }
+  }
+}
+
+fn refit_tip(name: Str, wrong: WrongRadiator) -> Text {
+  match wrong.mistake {
+    :too_small => "The {name}'s new radiator is too small for the goal. Fit {wrong.right_watts} W."
+    :too_big => "The {name}'s new radiator is bigger than it needs. Fit {wrong.right_watts} W."
+    :needless => "The {name}'s radiator was big enough. Put the original back."
   }
 }

@@ -56,3 +56,43 @@ test "he doesn't say to hand over until the loft is no longer held back" {
   settle(tab)
   expect text(tab, ".tip") == "That's balanced, so hand it over. The loft needs a bigger radiator."
 }
+
+test "once the house has settled, he names the right size before any valve, water or hand-over" {
+  set_time_limit(2m)
+  (watts, notch, water, fault) = each(
+    (2500, 5, 40, "is too small for the goal"),
+    (2500, 5, 43, "is too small for the goal"),
+    (2500, 0, 40, "is too small for the goal"),
+    (4500, 4, 40, "is bigger than it needs"),
+  )
+  tab = open_tab("/")
+  steps.refit_the_bakery_patiently(tab, [(7, watts)], notch, water)
+  tab.click("Tips")
+  expect text(tab, ".tip").contains("let time pass")
+  settle(tab)
+  expect text(tab, ".tip") == "The loft's new radiator {fault}. Fit 3000 W."
+}
+
+test "he takes wrong radiators in the debrief's order, and then says to hand over" {
+  set_time_limit(2m)
+  tab = open_tab("/")
+  steps.refit_the_bakery_patiently(tab, [(7, 4500), (5, 2500)], 5, 40)
+  tab.click("Tips")
+  settle(tab)
+  expect text(tab, ".tip") == "The nursery's radiator was big enough. Put the original back."
+  steps.fit(tab, "Nursery", "1900 W, the original")
+  settle(tab)
+  expect text(tab, ".tip").ends_with("Fit 3000 W.")
+  steps.fit(tab, "Loft", "3000 W")
+  settle(tab)
+  expect text(tab, ".tip") == "Warm rooms and cool water. Hand it over."
+}
+
+test "he says to put the cottage's original back, whether or not the job is balanced" {
+  set_time_limit(2m)
+  (watts, notches) = each((8000, [8, 8, 8, 8]), (4000, [4, 3, 2, 5]))
+  tab = open_tab("/")
+  steps.set_patiently(tab, :cottage, [(3, watts)], notches, 41)
+  settle(tab)
+  expect text(tab, ".tip") == "The bedroom's radiator was big enough. Put the original back."
+}

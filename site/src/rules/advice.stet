@@ -1,11 +1,13 @@
 // What an old hand would do next.
 import ./job { Job }
+import ./sizing { WrongRadiator }
 import ./valve { Notch }
 import ./verdict { Finding }
 
 pub type Advice =
   | measure(room: Int)
   | wait
+  | refit(WrongRadiator)
   | open(room: Int)
   | throttle(room: Int, notch: Notch)
   | cool_water
@@ -16,14 +18,21 @@ pub type Advice =
 pub fn next_step(work: Job) -> Advice {
   spec found = verdict.judge(work.visit, work.settings)
   spec is_fair = work.visit.home.holds_none_back(work.settings)
-  claim (result == :hand_over) == (work.is_settled() and found.outcome == :balanced and is_fair)
+  spec is_well_fitted = sizing.has_none_wrong(work.visit)
+  claim (result == :hand_over)
+    == (work.is_settled() and found.outcome == :balanced and is_fair and is_well_fitted)
 
-  // Where the valves are wrong as well as the water, they come first.
+  // In a settled house, the first wrong radiator comes before anything else.
+  claim (result is :refit(_)) == (work.is_settled() and not is_well_fitted)
+  claim if result is :refit(wrong) { sizing.wrong_radiators(work.visit).first() == wrong }
+
+  // Where the valves are wrong as well as the water, they come before it.
   claim if found.findings.has(:starved_and_too_cool) or not is_fair {
-    result is :wait | :measure(_) | :open(_) | :throttle(_, _)
+    result is :wait | :refit(_) | :measure(_) | :open(_) | :throttle(_, _)
   }
 
   if not work.is_settled() { return :wait }
+  if sizing.wrong_radiators(work.visit).first() is some(wrong) { return :refit(wrong) }
 
   (judged, held_back) = (work.verdict(), work.held_back_rooms())
   if judged.findings.find_where(it => it.is_fault()) is some(cold) {

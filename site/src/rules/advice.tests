@@ -1,11 +1,14 @@
+import ./call_out
+import ./catalog
 import ./progress
-import ./samples { AnyHouse }
+import ./samples { AnyHouse, AnySize }
 import ./thermometers { Side, Spot }
 
 fn follow(edit work: Job, step: Advice) {
   match step {
     :measure(room) => for side in Side.all { work.toggle_clip(Spot { room, side }) }
     :wait => work.wait_a_step()
+    :refit(wrong) => work.fit_radiator(wrong.room, wrong.right_watts)
     :open(room) => work.turn_valve(room, work.settings.notches[room] + 1)
     :throttle(room, notch) => work.turn_valve(room, notch)
     :cool_water => work.set_water(work.settings.water - 1)
@@ -26,8 +29,7 @@ fn expect_can_spare_water(work: Job, room: Int) {
   }
 }
 
-fn expect_good_advice(sample: AnyHouse) {
-  var work = Job(sample.visit())
+fn follow_to_the_end(edit work: Job) {
   for _ in 0..20_000 {
     step = next_step(work)
     if step == :hand_over { break }
@@ -35,12 +37,53 @@ fn expect_good_advice(sample: AnyHouse) {
     follow(edit work, step)
   }
 
+  expect next_step(work) == :hand_over
+}
+
+fn expect_good_advice(sample: AnyHouse) {
+  var work = Job(sample.visit())
+  follow_to_the_end(edit work)
   expect progress.award_for(work) == :flawless
+}
+
+// Each room gets one of the sizes that it's offered.
+fn expect_good_advice_after_fitting(sample: AnyHouse, sizes: [AnySize]) {
+  var visit = sample.visit()
+  var has_upsized = false
+  for room, original in copy visit.original.rooms {
+    offered = catalog.on_offer(original)
+    visit.fit(room, offered[sizes[room] % offered.size])
+    if original.is_undersized() and visit.has_new_radiator(room) { has_upsized = true }
+  }
+
+  var work = Job(visit)
+  follow_to_the_end(edit work)
+  expect progress.award_for(work) == if has_upsized { :two_stars } else { :flawless }
 }
 
 test "following the advice earns a star, from any settings in any house" (sample: AnyHouse) {
   set_time_limit(5m)
   expect_good_advice(sample)
+}
+
+test "following the advice earns a star or two, from any radiators as well" (
+  sample: AnyHouse,
+  sizes: [AnySize; 9],
+) {
+  set_time_limit(5m)
+  expect_good_advice_after_fitting(sample, sizes)
+}
+
+test "a radiator that only needless ones let meet the goal is replaced after they've gone" {
+  var visit = call_out.visit(12)
+  for room in 0..7 {
+    visit.fit(room, if room == 1 { 4500 } else { 8000 })
+  }
+
+  var work = Job(visit)
+  follow_to_the_end(edit work)
+  expect work.visit.home == work.visit.original.with_radiator(1, 5000)
+  expect progress.award_for(work) == :two_stars
 }
 
 test "a cold room isn't throttled, even when it takes the most water for its needs" {
