@@ -176,6 +176,18 @@ test "a room that's held back is named whatever the outcome" {
   }
 }
 
+test "the electricity for valves that hold a room back says so" {
+  set_time_limit(2m)
+  loft = each(1, 4)
+  tab = open_tab("/")
+  steps.set_the_bakery_patiently(tab, loft, 40)
+  tab.click("Hand over")
+  expect tab.texts(css(".use")).map(it => it.contains("held back")) == [false, loft == 1, false]
+  if loft == 1 {
+    expect text(tab, ".own .use") == "31.8 kWh a day with a room held back"
+  }
+}
+
 test "the longest findings aren't cut off on a phone" {
   set_time_limit(2m)
   tab = open_tab("/")

@@ -8,3 +8,4 @@ h3, p, dd { margin: 0 }
 .bar { display: block; padding: 0.2rem 0.5rem; border-radius: 6px; background: var(--border); color: var(--foreground); font-weight: 700; text-align: end }
 .own, .own dt { color: var(--foreground); font-weight: 700 }
 .own .bar { background: var(--primary); color: var(--primary-foreground) }
+.caveat { display: block; width: min-content; min-width: 100%; font-weight: 400 }

@@ -33,13 +33,25 @@ pub view LowestWater(work: Job) {
         home={home}
         notches={List.filled(home.rooms.size, Notch(valve.wide_open))}
       />
-      <Bar label="Your valves" home={home} notches={work.settings.notches} is_own={true}/>
+      <Bar
+        label="Your valves"
+        home={home}
+        notches={work.settings.notches}
+        is_own={true}
+        holds_back={not work.held_back_rooms().is_empty()}
+      />
       <Bar label="An expert's valves" home={home} notches={work.visit.best.notches}/>
     </dl>
   </section>
 }
 
-view Bar(label: Str, home: House, notches: [Notch], is_own: Bool = false) {
+view Bar(
+  label: Str,
+  home: House,
+  notches: [Notch],
+  is_own: Bool = false,
+  holds_back: Bool = false,
+) {
   flow = home.flow(notches)
 
   <div class="entry" class.own={is_own}>
@@ -50,6 +62,7 @@ view Bar(label: Str, home: House, notches: [Notch], is_own: Bool = false) {
       </dd>
       <dd class="use">
         "{electricity.kilowatt_hours_a_day(home, flow, water).to_fixed(1)} kWh a day"
+        if holds_back { <span class="caveat">" with a room held back"</span> }
       </dd>
     } else {
       <dd><span class="bar" style.width="100%">"over {house.hottest_water}°"</span></dd>
