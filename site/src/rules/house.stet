@@ -34,6 +34,9 @@ pub fn House.floor_of(self, index: Int) -> Int { index / @rooms_per_floor }
 pub fn House.column_of(self, index: Int) -> Int { index % @rooms_per_floor }
 
 pub fn House.with_radiator(self, index: Int, watts: Int) -> House {
+  claim result.rooms == @rooms.with_item_at(index, Room { ..@rooms[index], catalog_watts: watts })
+  claim result.rooms_per_floor == @rooms_per_floor
+
   var changed = copy self
   changed.rooms[index].catalog_watts = watts
   changed

@@ -1,4 +1,5 @@
 // A visit in progress: the settings, the pretend time, and all that has happened so far.
+import ./best
 import ./house { House, Settings, Water }
 import ./logbook { Adjustment, Control }
 import ./network { Flow }
@@ -154,6 +155,7 @@ pub fn Job.fit_radiator(edit self, room: Int, watts: Int) {
   // No other radiator changes, and nor does a pipe or a thermometer.
   claim @visit.home == old @visit.home.with_radiator(room, watts)
   claim identical(@kit, old @kit)
+  claim if watts != was { best.best_settings(@visit.home) == @visit.best }
   claim logs_click(old self, @adjustments, :radiator(room), was, watts)
 
   from = @visit.home.rooms[room].catalog_watts

@@ -98,7 +98,21 @@ pub fn wrong_radiators(visit: Visit) -> List<WrongRadiator> {
   found
 }
 
-pub spec fn is_true_of(visit: Visit, wrong: WrongRadiator) -> Bool {
+// A trainee who fits just the size that he's told to, or fits nothing, is never told that it's
+// wrong.
+pub proof fn doing_as_told_is_never_wrong(visit: Visit, room: Int) {
+  require 0 <= room < visit.home.rooms.size
+
+  claim if visit.home == visit.original { has_none_wrong(visit) }
+  claim if visit.original.rooms[room].is_undersized()
+      and right_size(visit, room) returns watts
+      and visit.home == visit.original.with_radiator(room, watts)
+      and best_settings(visit.home) == visit.best {
+    has_none_wrong(visit)
+  }
+}
+
+spec fn is_true_of(visit: Visit, wrong: WrongRadiator) -> Bool {
   0 <= wrong.room < visit.home.rooms.size
     and is_mistake(visit, wrong.room, wrong.mistake)
     and wrong.right_watts
