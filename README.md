@@ -16,7 +16,8 @@ only been tried in Chromium.
 
 1. Clip your four thermometers to pipes. A small drop across a radiator means a lot of water, and a
    large drop means little.
-2. Turn a valve or the heat pump's water, and let time pass until the house has settled.
+2. Turn a valve or the heat pump's water, or change an undersized radiator, and let time pass until
+   the house has settled.
 3. Hand over. The debrief judges each room, shows the lowest water that your valves allow, and marks
    the adjustments that you made too early.
 
@@ -25,7 +26,7 @@ radiators' sizes, and "Show flows" labels every pipe. Your work is kept in the b
 
 ## The rules that it keeps
 
-The proofs hold for any house and any settings.
+The proofs hold for any house, radiators and settings.
 
 **What flows into a junction flows out.**
 - Proved: It does so exactly, in whole mL/h. Every room is fed once, the radiators' flows add up to
@@ -41,7 +42,7 @@ The proofs hold for any house and any settings.
 - Only tested: That a press moves its valve one notch, and that an open valve passes something.
 
 **Success is judged on settled temperatures.**
-- Proved: A house is left cold just when a valve is closed, or a room with a big enough radiator
+- Proved: A house is left cold just when a valve is closed, or a room whose radiator isn't undersized
   settles below its target. Otherwise it's balanced if the water meets the goal, and running hot if
   it doesn't. Waiting changes nothing that's judged. A house that's called settled has just the room
   temperatures that are judged.
@@ -57,22 +58,41 @@ The proofs hold for any house and any settings.
 
 **Holding its room back costs the star.**
 - Proved: The rooms that are found held back are just those that fit the definition below. A job
-  earns the star just when it's balanced, has no mark and holds no room back. Any other balanced job
-  earns the tick, and a worse try doesn't lower an award.
+  earns a star or two just when it's balanced, has no mark, holds no room back and has no wrong
+  radiator. Any other balanced job earns the tick, and a worse try doesn't lower an award.
 - Only tested: The size of a fair share, and the debrief's sentence with its two temperatures.
 
+**Fitting changes one radiator, and never the goal.**
+- Proved: The sizes on offer are just those defined below, and no move fits any other. A fitting
+  changes no other radiator, and no valve, dial, thermometer, reading or clock. The expert's settings
+  are searched for again. It's listed and marked by the same rule as a turn of a valve.
+- Only tested: The figures in the menu, that the flows stay as they were, and that the picture and the
+  survey show what's new.
+
+**A wrong radiator earns no star, and isn't blamed on the balancing.**
+- Proved: The radiators that are named are just the wrong ones, in the order of the rooms, each with
+  its right size or its original. No job with one earns a star. A starred job earns two just when it
+  has replaced an undersized radiator. A room whose new radiator is too small is never found short of
+  water. Fitting just the right size, or nothing, is never called wrong.
+- In those proofs, valves can meet the goal if the expert's search finds some that do. That it misses
+  none is only tested, against every open setting in two five-room call-outs.
+- Only tested, but in every house: That there's a right size, that two stars can be earned with it,
+  and that no house has two undersized radiators.
+
 **When the water and the valves are both wrong, both are named.**
-- Proved: Below the expert's water, a cold room with an open, big enough radiator is found short of
-  water as well just when these valves would leave it cold at the expert's water.
+- Proved: Below the expert's water, a cold room with an open radiator that's neither undersized nor
+  too small is found short of water as well just when these valves would leave it cold at the expert's
+  water.
 
 **The foreman's tips lead to a fair balance.**
-- Proved: He says to hand over just when the house is settled and balanced, with no room held back.
-  While a room is held back or has both findings, he only says to wait, measure or turn a valve.
+- Proved: He says to hand over just when the house is settled and balanced, with no room held back
+  and no wrong radiator. In a settled house that has a wrong one, he names the first. Otherwise, while
+  a room is held back or has both findings, he only says to wait, measure or turn a valve.
 - Only tested: That he always has a tip, which valve he picks, and that following him gets there from
-  any settings.
+  any settings and radiators.
 
 **The debrief has the lowest water that the valves allow.**
-- Proved: That water warms every room with a big enough radiator, and nothing cooler on the dial
+- Proved: That water warms every room whose radiator isn't undersized, and nothing cooler on the dial
   does. There's none just when a valve is closed, or nothing on the dial does. The verdict agrees:
   cooler water leaves the house cold, and that water doesn't.
 - Only tested: That all hotter water warms those rooms too.
@@ -165,6 +185,10 @@ settings.
 - **The foreman,** once the house has settled, deals with a wrong radiator before any valve, water or
   hand-over, taking rooms in the debrief's order. He names the right size, or says to put the original
   back.
+- **Where the ticket was silent:** Choosing the radiator that's already there is no adjustment. Behind
+  a closed valve, a fitting changes no temperature, so a settled house stays settled. Needless
+  radiators can free enough water for one that's under the right size, which then isn't too small
+  until they've gone.
 
 These must always hold:
 - In every house with an undersized radiator, there's a right size, and two stars can be earned. No
@@ -180,7 +204,7 @@ In site/src, rules/ has the physics and the judging, with no vars or views. sess
 state, and scene/, charts/ and debrief/ draw it. In rules/, conservation.stet and plumbing.stet hold
 only proofs.
 
-The page uses Stet's look, icons, tabs, dialogs and extra/data_table. The charts are drawn by hand,
-since this copy of Stet has no part for them. It leaves out toasts and tooltips, because a tip has to
-stay in view and work on a touch screen, and shortcuts, because nearly every action belongs to one
-room's own buttons.
+The page uses Stet's look, icons, tabs, dialogs, menus and extra/data_table. The charts are drawn by
+hand, since this copy of Stet has no part for them. It leaves out toasts and tooltips, because a tip
+has to stay in view and work on a touch screen, and shortcuts, because nearly every action belongs to
+one room's own buttons.
