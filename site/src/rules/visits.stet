@@ -32,6 +32,10 @@ pub fn Visit.with_best(complaint: Str, home: House, as_found: Settings, best: Se
 pub fn Visit.goal(self) -> Int { @original_best_water + leeway }
 
 pub fn Visit.offers(self, room: Int, watts: Int) -> Bool {
+  claim result
+    == (@original.rooms.get(room) is some(found)
+      and (watts == found.catalog_watts or catalog.is_new_size(found, watts)))
+
   @original.rooms.get(room) is some(found) and catalog.on_offer(found).has(watts)
 }
 
