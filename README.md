@@ -21,8 +21,9 @@ only been tried in Chromium.
 3. Hand over. The debrief judges each room, shows the lowest water that your valves allow, and marks
    the adjustments that you made too early.
 
-There are three set houses, and then made-up call-outs. The foreman gives tips, the survey lists the
-radiators' sizes, and "Show flows" labels every pipe. Your work is kept in the browser.
+There are three set houses, and then made-up call-outs, each with a number and a link to share. The
+foreman gives tips, the survey lists the radiators' sizes, and "Show flows" labels every pipe. Your
+work is kept in the browser. The four houses' tabs and their awards all show on a 360 px phone.
 
 ## The rules that it keeps
 
@@ -164,7 +165,8 @@ settings.
 
 - **A room is offered** its original, and each size from 1000 W to 8000 W, in steps of 500 W, that's
   bigger than the original and wouldn't be undersized there. The list has the room's loss, and the
-  most that each size can give with water at the goal. It recommends none.
+  most that each size can give with water at the goal. It says that a radiator gives less in use, and
+  recommends none.
 - **Fitting takes no time,** and leaves the valves, flows, thermometers and readings alone. It's an
   adjustment, which is marked, continued, taken back and saved as a valve's is. Starting over restores
   the originals.
@@ -197,6 +199,30 @@ These must always hold:
   undersized or too small is never found short of water.
 - From any settings and radiators, following the foreman ends in a balanced job with no room held back
   and no wrong radiator.
+
+## A call-out's link
+
+- **A call-out's job card** begins with its number, and has "Copy link". That copies the page's full
+  address, ending as in `?call-out=37`, and says "Link copied." If the browser won't copy, the link is
+  shown as text. Either goes when the house changes. A set house has no number and no link.
+- **Opening a link** goes to that call-out, in the Call-out tab. If it's the one that the trainee has,
+  he carries on where he was. "New house" goes on to the next number, and from 9999 to 1.
+- **It asks first if it would discard anything.** The page keeps one call-out, so a link to another
+  replaces it. If the one that he has holds work or an award, he's asked, and the question names both
+  numbers. After a no, the page is as it would have been without the link. The ticket has no such
+  question, but work mustn't be lost by accident.
+- **A link acts once,** whatever comes of it. It's taken out of the address at once, so a reload shows
+  the house that was on screen.
+- **A bad link** has anything after `call-out=` but plain digits that make a number from 1 to 9999.
+  Leading zeros are allowed. The page opens as it would have without the link, and says that there's
+  no such call-out, until he reloads or changes house.
+- **Where the ticket was silent:** The address is read as addresses usually are. The number ends at an
+  `&` or a `#`, so what a mail program adds there doesn't spoil a link. `%33` is a 3, and of two
+  `call-out`s the first counts.
+
+These must always hold:
+- A link names the same house for everyone, and carries nothing but its number.
+- The number on the job card, and in its link, is that of the house on screen.
 
 ## The code
 
