@@ -7,7 +7,8 @@ pub view RadiatorMenu(index: Int) {
   visit = session.current.visit
   (original, fitted) = (visit.original.rooms[index], visit.home.rooms[index].catalog_watts)
   facts = "The {original.name.lower_ascii()} loses {original.heat_loss} W. "
-    + "Beside each size is the most that it can give with water at {visit.goal()}°."
+    + "Beside each size is the most that it can give with water at {visit.goal()}°. "
+    + "It gives less in use, since its water cools on the way through."
 
   <div class="refit">
     <menus.Menu

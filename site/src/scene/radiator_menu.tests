@@ -9,7 +9,8 @@ test "the menu has the room's loss, and what each size gives at the goal whateve
   expect tab.count(css(".refit")) == 8
   tab.click("Change radiator in the Loft")
   expect text(tab, ".loss")
-    == "The loft loses 780 W. Beside each size is the most that it can give with water at 40°."
+    == "The loft loses 780 W. Beside each size is the most that it can give with water at 40°. "
+      + "It gives less in use, since its water cools on the way through."
   (sizes, gives) = (tab.texts(css(".size")), tab.texts(css(".gives")))
   expect sizes == ["1700 W, the original"] + List.filled_by(13, step => "{2000 + 500 * step} W")
   expect [gives[0], gives[2], gives[3]] == ["gives 550 W", "gives 809 W", "gives 971 W"]
