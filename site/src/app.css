@@ -15,7 +15,12 @@ aside { display: grid; gap: 1rem }
   aside { display: contents }
 }
 
+/* On a phone there's no room for an award beside its house's name, so it goes underneath. */
+@media (width < 34rem) {
+  .masthead :global([role="tablist"]) { align-items: stretch; gap: 0.7rem }
+  .masthead :global([role="tab"]) { flex: 0 1 auto; flex-direction: column; justify-content: start; gap: 0; height: auto; padding-block: 0.6rem; line-height: 1.2; white-space: normal }
+}
+
 @media (width < 28rem) {
-  .masthead :global([role="tablist"]) { gap: 0.7rem }
   .masthead :global([role="tab"]) { font-size: 0.8rem }
 }

@@ -1,6 +1,8 @@
 // The figures that the page tests expect were worked out by a separate program, which relaxes the
 // pressure round each circuit and cuts each radiator into slices.
+import json
 import test_tabs { css, open_tab, wait }
+import ./rules/progress { Progress, Record }
 import ./steps { cells, click_times, clip, rush_the_cottage, settle, text, throttle, visit_house }
 
 with test_tabs
@@ -185,6 +187,22 @@ test "the largest house and its debrief fit a phone" {
   expect not tab.overflows_horizontally(css("html"))
   tab.click("Hand over")
   expect not tab.overflows_horizontally(css(".debrief"))
+}
+
+test "all four tabs and their awards are in view on a phone" {
+  set_time_limit(2m)
+  awards = each([Award.flawless, :flawless, :two_stars, :two_stars], [Award.balanced; 4])
+  var saved = Progress {}
+  for index, place in Address.all { saved.records[place] = Record { award: awards[index] } }
+
+  tab = open_tab("/")
+  tab.store(:local, "progress", json.encode(saved))
+  for width in [320, 360, 414, 448, 543, 544] {
+    tab.resize(width, 740)
+    boxes = tab.bounding_boxes(css("[role=tab], .medal"))
+    expect boxes.size == 8 and not tab.overflows_horizontally(css("[role=tablist]"))
+    for box in boxes { expect box.x >= 0.0 and box.x + box.width <= F64(width) }
+  }
 }
 
 test "random clicks break nothing" {
