@@ -1,4 +1,5 @@
 .job-card { display: grid; gap: 0.5rem; margin-top: 0.5rem; padding: 0.9rem 1rem; border: 1px solid var(--border); border-radius: 14px; background: var(--card) }
+h2 { margin: 0; font-size: 1rem }
 p { margin: 0 }
 .complaint { font-family: Georgia, serif; font-size: 1.1rem; font-style: italic; line-height: 1.3 }
 .goal, .refitting { font-size: 0.9rem }

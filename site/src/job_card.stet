@@ -9,6 +9,7 @@ pub view JobCard() {
   visit = session.current.visit
 
   <section class="job-card">
+    if session.house_number is some(number) { <h2>"Call-out {number}"</h2> }
     <p class="complaint">"“{visit.complaint}”"</p>
     <p class="goal">
       "Leave every radiator on. Warm every room whose radiator is big enough, with water at "

@@ -1,4 +1,4 @@
-import test_tabs { BrowserTab, open_tab, wait }
+import test_tabs { BrowserTab, css, open_tab, wait }
 import ./rules/call_out
 import ./steps { click_times, text, throttle, visit_house }
 
@@ -96,4 +96,29 @@ test "the conditions for two stars don't give away which houses have an undersiz
     == "Replacing a radiator that was big enough costs the star. For two stars, earn the star and "
       + "replace any undersized one. The new one has to meet the goal, and be no more than "
       + "1000 W over the smallest that could."
+}
+
+test "a call-out's card begins with its number, and a set house's has none" {
+  tab = open_tab("/")
+  visit_house(tab, 4)
+  expect text(tab, ".job-card").starts_with("Call-out 1")
+  tab.click("New house")
+  expect text(tab, ".job-card h2") == "Call-out 2"
+  visit_house(tab, each(1, 2, 3))
+  expect text(tab, ".job-card").starts_with("“")
+}
+
+test "the number stays with the house on screen when another tab takes a new one" {
+  tab = open_tab("/")
+  visit_house(tab, 4)
+
+  // A tab that's frozen doesn't hear of the change, and only finds it at its next save.
+  is_heard = each(true, false)
+  tab.store(:local, "progress", `{"address":"call_out","call_out_number":37}`, is_heard: is_heard)
+  if not is_heard {
+    expect text(tab, ".job-card h2") == "Call-out 1" and tab.count(css(".room")) == 8
+    throttle(tab, "Kitchen", 1)
+  }
+
+  expect text(tab, ".job-card h2") == "Call-out 37" and tab.count(css(".room")) == 5
 }

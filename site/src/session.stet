@@ -23,6 +23,7 @@ var waiting = Wait.stopped
 tested claim if @is_debriefing { @current.listed == @current.adjustments.size }
 
 pub live address = @saved.value.address
+pub live house_number = @saved.value.house_number()
 pub live has_begun = not @saved.value.record_at(@address).moves.is_empty()
 pub live home = @current.visit.home
 pub live settings = @current.settings

@@ -37,6 +37,11 @@ pub Progress is Json
 
 pub fn Progress.job(self) -> Job { diary.replay(@visit(), @record_at(@address).moves) }
 
+// The number of the house that `job` gives. A set house has none.
+pub fn Progress.house_number(self) -> call_out.Number? {
+  if @address == :call_out { @call_out_number } else { none }
+}
+
 pub fn Progress.record_at(self, address: Address) -> Record { @records.get(address) else Record {} }
 
 // Every other house has the work and the award that it had.
