@@ -1,8 +1,12 @@
 // The page's state, and all that can change it.
+import browser
+import router
 import storage
 import widgets/dialog
+import ./rules/call_out
 import ./rules/diary { Move }
 import ./rules/house { Water }
+import ./rules/link
 import ./rules/progress { Address, Award, Progress }
 import ./rules/temperatures { step_minutes }
 import ./rules/thermometers { Spot }
@@ -92,9 +96,32 @@ pub action take_next_call_out() {
   resume()
 }
 
-fn may_discard(detail: Str) -> Bool {
+// The link is taken out of the address first, so that a reload doesn't follow it again.
+task follow_link {
+  named = router.query(link.parameter) else return
+  router.replace(page_path())
+  if link.number_in(named) is some(number) { open_call_out(number) }
+}
+
+// The page's own address on its site, with no query or fragment.
+fn page_path() -> Href { Href.on_this_site(window.location.pathname) else "/" }
+
+action open_call_out(number: call_out.Number) {
+  skip if running
+
+  // The question names the call-out, since a set house may be on screen behind it.
+  if not @saved.value.loses_nothing_by_opening(number) {
+    detail = "This link opens call-out {number} in its place. Any award goes with the work."
+    if not await may_discard(detail, house: "call-out {@saved.value.call_out_number}") { return }
+  }
+
+  @saved.change(it => it.open_call_out(number))
+  resume()
+}
+
+fn may_discard(detail: Str, house: Str = "this house") -> Bool {
   await dialog.confirm(
-    "Discard your work on this house?",
+    "Discard your work on {house}?",
     detail: detail,
     accept: "Discard",
     is_destructive: true,
@@ -110,6 +137,7 @@ fn make(move: Move) {
 fn follow_other_tab() {
   start_over.stop()
   take_next_call_out.stop()
+  open_call_out.stop()
   resume()
 }
 

@@ -77,6 +77,18 @@ pub fn Progress.take_next_call_out(edit self) {
   @records[:call_out] = Record {}
 }
 
+// Only one call-out is kept, so any other takes its place.
+pub fn Progress.open_call_out(edit self, number: call_out.Number) {
+  if number != @call_out_number { @records[:call_out] = Record {} }
+  @address = :call_out
+  @call_out_number = number
+}
+
+// The page opens such a call-out without asking.
+pub fn Progress.loses_nothing_by_opening(self, number: call_out.Number) -> Bool {
+  number == @call_out_number or @record_at(:call_out).is_blank()
+}
+
 // A worse try never takes an award away.
 pub fn Progress.earn(edit self, award: Award) {
   spec earned = old @record_at(@address).award

@@ -1,0 +1,122 @@
+import test_tabs { BrowserTab, css, open_blank_tab, open_tab, wait }
+import ./steps { text, throttle, visit_house }
+
+with test_tabs
+
+fn selected(tab: BrowserTab) -> Text { text(tab, "[role=tab][aria-selected=true]") }
+
+fn heading(tab: BrowserTab) -> Text { text(tab, ".job-card h2") }
+
+test "a link opens its call-out" {
+  tab = open_tab(each("/?call-out=37", "/?call-out=0037", "/?from=mail&call-out=37&to=me#top"))
+  expect selected(tab) == "Call-out" and text(tab, ".job-card").starts_with("Call-out 37")
+  expect text(tab, ".room h3") == "Kitchen | Living room | Dining room | Bathroom | Bedroom"
+  expect text(tab, ".room .air") == "22.2° | 17.5° | 21.8° | 25.2° | 17.5°"
+  expect text(tab, ".water, .goal strong") == "42° | 40° or cooler"
+  expect tab.is_disabled("Start over")
+}
+
+test "a link to the call-out that he has carries on where he was" {
+  tab = open_tab("/?call-out=37")
+  throttle(tab, "Kitchen", 2)
+  tab.click("15 min")
+  wait(1s)
+  visit_house(tab, 1)
+  tab.visit("/?call-out=37")
+  expect heading(tab) == "Call-out 37" and not tab.is_visible("Discard")
+  expect text(tab, ".elapsed, [aria-label=Kitchen] .notch") == "0 h 15 min | Valve 6"
+}
+
+test "a link acts once" {
+  tab = open_tab("/?call-out=37")
+  expect tab.address() == "/"
+  tab.click("New house")
+  expect heading(tab) == "Call-out 38" and tab.count(css(".room")) == 7
+  tab.reload()
+  expect heading(tab) == "Call-out 38" and tab.count(css(".room")) == 7
+  visit_house(tab, 3)
+  tab.reload()
+  expect selected(tab) == "The Old Bakery" and heading(tab) == ""
+}
+
+test "going back doesn't follow a link again" {
+  tab = open_tab("/?call-out=37")
+  tab.visit("/?call-out=12")
+  tab.back()
+  expect heading(tab) == "Call-out 12"
+}
+
+test "the last call-out is followed by the first" {
+  tab = open_tab("/?call-out=9999")
+  rooms = tab.texts(css(".room h3"))
+  expect heading(tab) == "Call-out 9999" and rooms.size == 8 and rooms[0] == "Dining room"
+  expect text(tab, ".goal strong") == "40° or cooler"
+  tab.click("New house")
+  expect heading(tab) == "Call-out 1"
+}
+
+test "a link leaves the set houses' work alone, and replaces an untouched call-out unasked" {
+  tab = open_tab("/?call-out=12")
+  visit_house(tab, 1)
+  throttle(tab, "Kitchen", 2)
+  tab.visit("/?call-out=37")
+  expect heading(tab) == "Call-out 37"
+  visit_house(tab, 1)
+  expect text(tab, "[aria-label=Kitchen] .notch") == "Valve 6"
+}
+
+// Opens a link to call-out 37 in a browser that's at the cottage, and has this record for
+// number 12.
+fn open_over(record: Str) -> BrowserTab {
+  tab = open_blank_tab()
+  tab.store(:local, "progress", `{"call_out_number":12,"records":[["call_out",` + record + `]]}`)
+  tab.visit("/?call-out=37")
+  tab
+}
+
+const some_work = `{"moves":[{"turn":[0,3]}]}`
+const an_award = `{"award":"flawless"}`
+
+test "a link asks before it discards work or an award, and then opens the house as it's found" {
+  tab = open_over(each(some_work, an_award))
+  expect tab.is_visible("Discard your work on call-out 12?")
+  expect tab.is_visible("This link opens call-out 37 in its place. Any award goes with the work.")
+  tab.click("Discard")
+  expect text(tab, ".medal") == "" and tab.is_disabled("Start over")
+  expect tab.screen() == open_tab("/?call-out=37", browser: "new").screen()
+}
+
+test "without a yes, a link changes nothing and doesn't ask again" {
+  (record, medal, valve) = each((some_work, "", "Valve 3"), (an_award, "★", "Valve 8"))
+  tab = open_over(record)
+  expect tab.is_visible("Discard")
+  if each(true, false) { tab.click("Cancel") } else { tab.reload() }
+  expect selected(tab) == "Wren Cottage" and not tab.is_visible("Discard")
+  tab.reload()
+  visit_house(tab, 4)
+  expect heading(tab) == "Call-out 12"
+  expect text(tab, ".medal") == medal and tab.texts(css(".notch"))[0] == valve
+}
+
+test "a link's question is withdrawn if another tab changes anything" {
+  asking = open_over(some_work)
+  other = open_tab("/")
+  expect asking.is_visible("Discard")
+  visit_house(other, 4)
+  throttle(other, "Kitchen", 1)
+  expect not asking.is_visible("Discard") and heading(asking) == "Call-out 12"
+  expect asking.screen() == other.screen()
+}
+
+test "a tab that was already open follows a link that's opened in a new one" {
+  first = open_tab("/?call-out=12")
+  second = open_tab("/?call-out=37")
+  expect heading(first) == "Call-out 37" and first.screen() == second.screen()
+}
+
+test "a link opens its call-out when nothing can be saved" {
+  tab = open_blank_tab()
+  tab.set_storage_full(true)
+  tab.visit("/?call-out=37")
+  expect heading(tab) == "Call-out 37" and tab.count(css(".room")) == 5
+}

@@ -1,0 +1,12 @@
+// A call-out's link, which is the page's address with `?call-out=37` after it.
+import ./call_out { Number }
+
+pub const parameter = "call-out"
+
+// Reads what follows `call-out=`, and gives none for a bad link.
+pub fn number_in(text: Str) -> Number? { Number.of(try text.parse_digits(10)) }
+
+expect ["1", "37", "0037", "9999"].filter_map(it => number_in(it)) == [1, 37, 37, 9999]
+expect number_in("0".repeat(5000) + "37") == 37
+expect number_in(each("", "0", "0000", "10000", "-3", "+3", " 3", "3 ", "3.5", "3.0")) is none
+expect number_in(each("abc", "1e2", "0x25", "1_0", "37/", "٣٧", "18446744073709551653")) is none
