@@ -5,6 +5,7 @@ import ./charts/logger { Logger }
 import ./debrief/debrief { Debrief }
 import ./foreman { Foreman }
 import ./job_card { JobCard }
+import ./rules/call_out
 import ./rules/progress { Address, Award }
 import ./scene/scene { Scene }
 import ./session
@@ -35,6 +36,11 @@ view Page() {
       </tabs.Tabs>
     </header>
     <main>
+      if session.has_bad_link {
+        <p class="alert warning bad-link" role="alert">
+          "There's no call-out with that number. They run from 1 to {call_out.last_number}."
+        </p>
+      }
       <tabs.Panel id="houses" class="workbench">
         <div class="site">
           <Toolbar/><Scene/><Foreman key={session.address} starts_on={session.address == :cottage}/>

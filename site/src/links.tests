@@ -120,3 +120,42 @@ test "a link opens its call-out when nothing can be saved" {
   tab.visit("/?call-out=37")
   expect heading(tab) == "Call-out 37" and tab.count(css(".room")) == 5
 }
+
+const no_such_call_out = "There's no call-out with that number. They run from 1 to 9999."
+
+test "a bad link opens the cottage and says so, until he chooses another house" {
+  tab = open_tab("/?call-out=" + each("0", "10000", "-3", "3.5", "abc", "", "+3", "3%20", "%ff"))
+  expect selected(tab) == "Wren Cottage" and tab.is_visible(no_such_call_out)
+  visit_house(tab, 4)
+  expect heading(tab) == "Call-out 1" and not tab.is_visible(no_such_call_out)
+  visit_house(tab, 1)
+  expect not tab.is_visible(no_such_call_out)
+}
+
+test "a bad link opens the work that he had, and its words go at a reload or a new house" {
+  (tab, other) = (open_tab("/?call-out=37"), open_tab("/"))
+  throttle(tab, "Kitchen", 2)
+  tab.visit("/?call-out=abc")
+  expect heading(tab) == "Call-out 37" and text(tab, "[aria-label=Kitchen] .notch") == "Valve 6"
+
+  // None of these changes the house.
+  visit_house(tab, 4)
+  throttle(other, "Kitchen", 1)
+  tab.click("Start over")
+  tab.click("Discard")
+  expect tab.is_visible(no_such_call_out)
+
+  match each(1, 2, 3) {
+    1 => tab.reload()
+    2 => tab.click("New house")
+    else => visit_house(other, 2)
+  }
+
+  expect not tab.is_visible(no_such_call_out)
+}
+
+test "an address with no link isn't a bad link, and is left as it is" {
+  address = each("/", "/?from=mail#top")
+  tab = open_tab(address)
+  expect tab.address() == address and not tab.is_visible(no_such_call_out)
+}

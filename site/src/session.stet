@@ -21,6 +21,7 @@ live saved = storage.slot("progress", Progress {}, on.outside_change: follow_oth
 
 pub var current = @saved.value.job()
 pub var is_debriefing = false
+pub var has_bad_link = false
 var waiting = Wait.stopped
 
 // The debrief shows no adjustment that a later click could change.
@@ -100,7 +101,7 @@ pub action take_next_call_out() {
 task follow_link {
   named = router.query(link.parameter) else return
   router.replace(page_path())
-  if link.number_in(named) is some(number) { open_call_out(number) }
+  if link.number_in(named) is some(number) { open_call_out(number) } else { @has_bad_link = true }
 }
 
 // The page's own address on its site, with no query or fragment.
@@ -142,7 +143,9 @@ fn follow_other_tab() {
 }
 
 fn resume() {
-  @current = @saved.value.job()
+  resumed = @saved.value.job()
+  if resumed.visit.original != @current.visit.original { @has_bad_link = false }
+  @current = resumed
   @waiting = :stopped
   @is_debriefing = false
 }
