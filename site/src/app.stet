@@ -2,6 +2,7 @@ import icons { Icon }
 import widgets/dialog
 import widgets/tabs
 import ./charts/logger { Logger }
+import ./copier { BrowserCopier, Copier }
 import ./debrief/debrief { Debrief }
 import ./foreman { Foreman }
 import ./job_card { JobCard }
@@ -10,6 +11,8 @@ import ./rules/progress { Address, Award }
 import ./scene/scene { Scene }
 import ./session
 import ./toolbar { Toolbar }
+
+with Copier = BrowserCopier {}
 
 // Whichever handler calls `earn`, it passes an award that the rules have just given.
 claim before progress.Progress.earn(_, award) { progress.award_for returned award }

@@ -1,7 +1,11 @@
 // What the customer wants, and what counts as done.
+import ./copier { Copier }
+import ./rules/call_out
 import ./rules/sizing
 import ./session
 import ./survey { Survey }
+
+type Copying = untried | copied | refused(link: Text)
 
 pub view JobCard() {
   var shows_survey = false
@@ -9,7 +13,7 @@ pub view JobCard() {
   visit = session.current.visit
 
   <section class="job-card">
-    if session.house_number is some(number) { <h2>"Call-out {number}"</h2> }
+    if session.house_number is some(number) { <CallOutHeading key={number} number={number}/> }
     <p class="complaint">"“{visit.complaint}”"</p>
     <p class="goal">
       "Leave every radiator on. Warm every room whose radiator is big enough, with water at "
@@ -35,4 +39,29 @@ pub view JobCard() {
   if @shows_survey {
     <Survey visit={visit} on.close={@shows_survey = false}/>
   }
+}
+
+// Its key is the number, so what it says of one house's link doesn't stay for the next.
+view CallOutHeading(number: call_out.Number) {
+  var copying = Copying.untried
+
+  action copy_link() {
+    skip if running
+
+    link = session.link_to(number)
+    @copying = :untried
+    @copying = if await Copier.write(link) is :copied { :copied } else { :refused(link) }
+  }
+
+  <header>
+    <h2>"Call-out {number}"</h2>
+    <button class="small" on.click={copy_link()}>"Copy link"</button>
+    <p class="copying" role="status">
+      match @copying {
+        :untried => {}
+        :copied => "Link copied."
+        :refused(link) => <span class="uncopied">{link}</span>
+      }
+    </p>
+  </header>
 }

@@ -1,4 +1,5 @@
 import test_tabs { BrowserTab, css, open_blank_tab, open_tab, wait }
+import ./copier { Copier }
 import ./steps { text, throttle, visit_house }
 
 with test_tabs
@@ -7,6 +8,18 @@ fn selected(tab: BrowserTab) -> Text { text(tab, "[role=tab][aria-selected=true]
 
 fn heading(tab: BrowserTab) -> Text { text(tab, ".job-card h2") }
 
+// Gives what was copied, without the name of the site.
+fn copy_link(tab: BrowserTab) -> Text {
+  tab.click("Copy link")
+  expect text(tab, ".copying") == "Link copied."
+  below_site(tab.copied() else panic("a link was copied"))
+}
+
+fn below_site(link: Str) -> Text {
+  ("http" | "https", some(rest)) = link.cut_text("://") else panic("a link is a full address")
+  rest[(rest.find('/') else panic("a link has a path"))..]
+}
+
 test "a link opens its call-out" {
   tab = open_tab(each("/?call-out=37", "/?call-out=0037", "/?from=mail&call-out=37&to=me#top"))
   expect selected(tab) == "Call-out" and text(tab, ".job-card").starts_with("Call-out 37")
@@ -14,6 +27,7 @@ test "a link opens its call-out" {
   expect text(tab, ".room .air") == "22.2° | 17.5° | 21.8° | 25.2° | 17.5°"
   expect text(tab, ".water, .goal strong") == "42° | 40° or cooler"
   expect tab.is_disabled("Start over")
+  expect copy_link(tab) == "/?call-out=37"
 }
 
 test "a link to the call-out that he has carries on where he was" {
@@ -21,6 +35,7 @@ test "a link to the call-out that he has carries on where he was" {
   throttle(tab, "Kitchen", 2)
   tab.click("15 min")
   wait(1s)
+  expect copy_link(tab) == "/?call-out=37"
   visit_house(tab, 1)
   tab.visit("/?call-out=37")
   expect heading(tab) == "Call-out 37" and not tab.is_visible("Discard")
@@ -32,6 +47,7 @@ test "a link acts once" {
   expect tab.address() == "/"
   tab.click("New house")
   expect heading(tab) == "Call-out 38" and tab.count(css(".room")) == 7
+  expect copy_link(tab) == "/?call-out=38"
   tab.reload()
   expect heading(tab) == "Call-out 38" and tab.count(css(".room")) == 7
   visit_house(tab, 3)
@@ -158,4 +174,50 @@ test "an address with no link isn't a bad link, and is left as it is" {
   address = each("/", "/?from=mail#top")
   tab = open_tab(address)
   expect tab.address() == address and not tab.is_visible(no_such_call_out)
+}
+
+test "only a call-out has a link, which opens the same house in another browser" {
+  tab = open_tab(each("/", "/?from=mail#top"))
+  for number in 1..=3 {
+    visit_house(tab, number)
+    expect not tab.is_visible("Copy link")
+  }
+
+  visit_house(tab, 4)
+  as_found = text(tab, ".app")
+  throttle(tab, "Kitchen", 2)
+  link = copy_link(tab)
+  expect link == "/?call-out=1"
+
+  other = open_tab(link, browser: "new")
+  expect other.count(css(".room")) == 8 and text(other, ".goal strong") == "41° or cooler"
+  expect text(other, ".app") == as_found
+}
+
+test "a link keeps the page's own path" {
+  tab = open_tab("/index.html?call-out=37")
+  expect tab.address() == "/index.html" and copy_link(tab) == "/index.html?call-out=37"
+}
+
+test "the next house doesn't say that its link was copied" {
+  tab = open_tab("/?call-out=37")
+  _ = copy_link(tab)
+  tab.click("New house")
+  expect not tab.is_visible("Link copied.")
+}
+
+type Refusing {}
+
+Refusing is Copier {
+  fn write(self, _text: Str) -> Copier.write { :refused }
+}
+
+test "a link that won't copy is shown, until the house changes" with Copier = Refusing {} {
+  tab = open_tab("/?call-out=37")
+  tab.click("Copy link")
+  expect below_site(text(tab, ".copying")) == "/?call-out=37"
+  tab.click("New house")
+  expect text(tab, ".copying") == ""
+  tab.click("Copy link")
+  expect below_site(text(tab, ".copying")) == "/?call-out=38"
 }

@@ -104,6 +104,10 @@ task follow_link {
   if link.number_in(named) is some(number) { open_call_out(number) } else { @has_bad_link = true }
 }
 
+pub fn link_to(number: call_out.Number) -> Text {
+  link.to_call_out("{window.origin}{page_path()}", number)
+}
+
 // The page's own address on its site, with no query or fragment.
 fn page_path() -> Href { Href.on_this_site(window.location.pathname) else "/" }
 

@@ -3,6 +3,8 @@ import ./call_out { Number }
 
 pub const parameter = "call-out"
 
+pub fn to_call_out(page: Str, number: Number) -> Text { "{page}?{parameter}={number}" }
+
 // Reads what follows `call-out=`, and gives none for a bad link.
 pub fn number_in(text: Str) -> Number? { Number.of(try text.parse_digits(10)) }
 

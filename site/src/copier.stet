@@ -1,0 +1,11 @@
+// The browser's clipboard. It's behind a port so that a test can have it refuse.
+
+pub port Copier { write(text: Str) within 10m -> copied | refused }
+
+pub data BrowserCopier {}
+
+pub BrowserCopier is Copier {
+  fn write(self, text: Str) -> Copier.write {
+    if await Clipboard.write(text) { :copied } else { :refused }
+  }
+}
