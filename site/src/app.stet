@@ -24,6 +24,11 @@ claim before progress.Progress.take_next_call_out(_) {
   dialog.confirm returned true or progress.Record.is_blank returned true
 }
 
+claim before progress.Progress.open_call_out(_, number) {
+  dialog.confirm returned true
+    or progress.Progress.loses_nothing_by_opening(_, number) returned true
+}
+
 view Page() {
   <div class="app">
     <header class="masthead">

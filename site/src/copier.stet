@@ -1,6 +1,8 @@
 // The browser's clipboard. It's behind a port so that a test can have it refuse.
 
-pub port Copier { write(text: Str) within 10m -> copied | refused }
+pub port Copier {
+  write(text: Str) within 10m -> copied | refused
+}
 
 pub data BrowserCopier {}
 

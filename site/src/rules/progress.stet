@@ -39,6 +39,11 @@ pub fn Progress.job(self) -> Job { diary.replay(@visit(), @record_at(@address).m
 
 // The number of the house that `job` gives. A set house has none.
 pub fn Progress.house_number(self) -> call_out.Number? {
+  claim (result is none) == (@address != :call_out)
+  claim if @visit() returns shown {
+    if result is some(number) { identical(shown, call_out.visit(number)) }
+  }
+
   if @address == :call_out { @call_out_number } else { none }
 }
 
@@ -71,6 +76,7 @@ pub fn Progress.take_next_call_out(edit self) {
   // A new house starts with none of the last one's work, and has to earn its own award.
   claim @record_at(:call_out).moves.is_empty() and @record_at(:call_out).award == :unearned
   claim @differs_only_at(old self, :call_out)
+  claim @house_number() == if old @call_out_number == 9999 { 1 } else { old @call_out_number + 1 }
 
   @address = :call_out
   @call_out_number = @call_out_number % call_out.last_number + 1
@@ -79,6 +85,16 @@ pub fn Progress.take_next_call_out(edit self) {
 
 // Only one call-out is kept, so any other takes its place.
 pub fn Progress.open_call_out(edit self, number: call_out.Number) {
+  spec is_his_own = number == old @call_out_number
+  claim @house_number() == number
+  claim @record_at(:call_out) == if is_his_own { old @record_at(:call_out) } else { Record {} }
+  claim @differs_only_at(old self, :call_out)
+
+  // What the page does without asking costs no house its work or its award.
+  claim if old @loses_nothing_by_opening(number) {
+    every place: Address { @record_at(place) == old @record_at(place) }
+  }
+
   if number != @call_out_number { @records[:call_out] = Record {} }
   @address = :call_out
   @call_out_number = number
