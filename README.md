@@ -111,9 +111,25 @@ The proofs hold for any house, radiators and settings.
 **Work isn't lost by accident.**
 - Proved: Starting over needs a yes, and so does a new call-out, unless the page has found a record
   with no work and no award. Neither of those, nor a move or a hand-over, changes another house's
-  work or award. Starting over keeps the award.
+  work or award. Starting over keeps the award. A link needs a yes too, unless the page has found that
+  opening it leaves every house's work and award as they are. It never changes a set house's.
 - Only tested: That the question and that record are the right house's, and that the question is
   withdrawn if another tab changes anything.
+
+**A link names one house, and carries nothing but its number.**
+- Proved: A link is the address that it's made from, then `?call-out=` and the number. What follows
+  `call-out=` is accepted just when it's plain digits that make 1 to 9999, and is read as that number.
+  Opening it goes to that call-out, which keeps its work and award if it's the one that he had, and
+  otherwise starts with none. "New house" goes to the next number.
+- Only tested: Finding the page's own address, with no query or fragment, and picking the number out
+  of an address. That a link acts once, and that a number gives the same house in a new browser.
+  Copying, where a stand-in plays the browser that refuses.
+
+**The number is that of the house on screen.**
+- Proved: Saved progress gives a number just when it's at a call-out, and the house that it names is
+  the one that's made from that number.
+- Only tested: That the card, its link and the picture show that number and house, even after another
+  tab has changed them.
 
 ### Where the proofs stop
 
@@ -123,7 +139,7 @@ The proofs hold for any house, radiators and settings.
 - They cover calls that return. It isn't proved that the page never panics, and some indexes and
   ranges are checked at run time.
 - No claim says what a view draws, or which house and settings it passes to the rules. Page tests
-  read that back. Saving, the call-outs and the electricity figures are only tested too.
+  read that back. Saving, making up the call-outs and the electricity figures are only tested too.
 
 The tests of pressures and settling draw from all three set houses and the call-outs, with any
 settings.
@@ -233,4 +249,5 @@ only proofs.
 The page uses Stet's look, icons, tabs, dialogs, menus and extra/data_table. The charts are drawn by
 hand, since this copy of Stet has no part for them. It leaves out toasts and tooltips, because a tip
 has to stay in view and work on a touch screen, and shortcuts, because nearly every action belongs to
-one room's own buttons.
+one room's own buttons. Nor are the words about a link toasts, since they have to stay until the house
+changes, and then go.
