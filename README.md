@@ -27,7 +27,8 @@ work is kept in the browser. The four houses' tabs and their awards all show on 
 
 ## The rules that it keeps
 
-The proofs hold for any house, radiators and settings.
+The proofs hold for any house, radiators and settings. Words such as *undersized*, *held back* and
+*the expert's water* are defined under "Where the brief was silent" and "Changing a radiator".
 
 **What flows into a junction flows out.**
 - Proved: It does so exactly, in whole mL/h. Every room is fed once, the radiators' flows add up to
@@ -47,9 +48,7 @@ The proofs hold for any house, radiators and settings.
   settles below its target. Otherwise it's balanced if the water meets the goal, and running hot if
   it doesn't. Waiting changes nothing that's judged. A house that's called settled has just the room
   temperatures that are judged.
-- Only tested: That the simulation does come to rest there, and that the goal can be reached. That
-  no fair balance beats the one behind the goal is tested for every setting in the cottage and two
-  small flats, and elsewhere only for valves that are up to a notch wider.
+- Only tested: That the simulation does come to rest there, and that the goal can be reached.
 
 **An undersized radiator is never blamed on the balancing.**
 - Proved: While its valve is open at all, its room is found either warm or undersized. Neither counts
@@ -65,8 +64,8 @@ The proofs hold for any house, radiators and settings.
 
 **Fitting changes one radiator, and never the goal.**
 - Proved: The sizes on offer are just those defined below, and no move fits any other. A fitting
-  changes no other radiator, and no valve, dial, thermometer, reading or clock. The expert's settings
-  are searched for again. It's listed and marked by the same rule as a turn of a valve.
+  changes no other radiator, and no valve, dial, thermometer, reading or clock. It's listed and marked
+  by the same rule as a turn of a valve. The expert's settings are worked out again, and the goal stays.
 - Only tested: The figures in the menu, that the flows stay as they were, and that the picture and the
   survey show what's new.
 
@@ -75,20 +74,19 @@ The proofs hold for any house, radiators and settings.
   its right size or its original. No job with one earns a star. A starred job earns two just when it
   has replaced an undersized radiator. A room whose new radiator is too small is never found short of
   water. Fitting just the right size, or nothing, is never called wrong.
-- In those proofs, valves can meet the goal if the expert's search finds some that do. That it misses
-  none is only tested, against every open setting in two five-room call-outs.
 - Only tested, but in every house: That there's a right size, that two stars can be earned with it,
   and that no house has two undersized radiators.
 
 **When the water and the valves are both wrong, both are named.**
-- Proved: Below the expert's water, a cold room with an open radiator that's neither undersized nor
-  too small is found short of water as well just when these valves would leave it cold at the expert's
-  water.
+- Proved: Say that the water is cooler than the expert's, and a room is cold although its radiator is
+  open and big enough. If these valves would warm it at the expert's water, just the water is blamed.
+  If they wouldn't, the valves are blamed too.
 
 **The foreman's tips lead to a fair balance.**
 - Proved: He says to hand over just when the house is settled and balanced, with no room held back
   and no wrong radiator. In a settled house that has a wrong one, he names the first. Otherwise, while
-  a room is held back or has both findings, he only says to wait, measure or turn a valve.
+  a room is held back, or its valves and water are both blamed, he only says to wait, measure or turn
+  a valve.
 - Only tested: That he always has a tip, which valve he picks, and that following him gets there from
   any settings and radiators.
 
@@ -99,43 +97,46 @@ The proofs hold for any house, radiators and settings.
 - Only tested: That all hotter water warms those rooms too.
 
 **Early adjustments are marked.**
-- Proved: A new adjustment is marked just when the house hasn't settled for the settings that it
-  has then. Waiting, clipping and handing over leave the marks alone. A mark goes only with its
-  adjustment, if that's taken back before any time passes and before a hand-over. After a hand-over
-  the next click is a new adjustment, and no move changes one that was listed. A wait brings the
-  house to rest just when every room and pipe gets within 0.05° of where it's heading.
+- Proved: A new adjustment is marked just when the house hasn't settled. Within a job, a mark goes
+  only if its adjustment is taken back, before any time passes and before a hand-over. After a
+  hand-over, the next click is a new adjustment, and the earlier ones can't change. A wait settles the
+  house just when every room and pipe gets within 0.05° of where it's heading.
 - Only tested: How the temperatures move from step to step, and that any turn of a valve unsettles a
   settled house. That opening the debrief records the hand-over, and that this outlasts a reload or a
   visit to another house, and reaches a second tab.
 
 **Work isn't lost by accident.**
-- Proved: Starting over needs a yes, and so does a new call-out, unless the page has found a record
-  with no work and no award. Neither of those, nor a move or a hand-over, changes another house's
-  work or award. Starting over keeps the award. A link needs a yes too, unless the page has found that
-  opening it leaves every house's work and award as they are. It never changes a set house's.
-- Only tested: That the question and that record are the right house's, and that the question is
-  withdrawn if another tab changes anything.
+- Proved: "Start over" needs a yes, and keeps the award. "New house" and a link need a yes too, unless
+  the page has checked that no work or award would go, and they never touch a set house's. A move, a
+  hand-over or starting over changes no other house's work or award.
+- Only tested: That nothing else loses work, such as a move or a hand-over in the same house, a visit
+  to another, or a reload. That the page checks and asks about the right house, and withdraws the
+  question if another tab changes anything.
 
 **A link names one house, and carries nothing but its number.**
-- Proved: A link is the address that it's made from, then `?call-out=` and the number. What follows
-  `call-out=` is accepted just when it's plain digits that make 1 to 9999, and is read as that number.
-  Opening it goes to that call-out, which keeps its work and award if it's the one that he had, and
-  otherwise starts with none. "New house" goes to the next number.
-- Only tested: Finding the page's own address, with no query or fragment, and picking the number out
-  of an address. That a link acts once, and that a number gives the same house in a new browser.
-  Copying, where a stand-in plays the browser that refuses.
+- Proved: A link adds just `?call-out=` and the number to an address. Once a link's number has been
+  picked out, it's accepted just when it's plain digits that make 1 to 9999. Going to a call-out keeps
+  its work and award if it's the one that the trainee had, and otherwise starts with none. "New house"
+  goes to the next number.
+- Only tested: That the address is the page's own, with nothing after it. Picking the number out of a
+  link, and that the page then goes to that call-out, and does so only once. That a number gives the
+  same house in a new browser. Copying, where a stand-in plays the browser that refuses.
 
 **The number is that of the house on screen.**
-- Proved: Saved progress gives a number just when it's at a call-out, and the house that it names is
-  the one that's made from that number.
-- Only tested: That the card, its link and the picture show that number and house, even after another
-  tab has changed them.
+- Proved: In the saved work, only a call-out has a number, and its house is made from that number.
+- Only tested: That the screen keeps up with the saved work, so that the card, its link and the picture
+  agree, even after a change in another tab.
 
 ### Where the proofs stop
 
 - They take the physics as it comes. Where a room settles (`Room.settled_air`), what a radiator can
   give (`Room.most_watts`), its fair share (`Room.fair_share`) and rounding to a tenth of a degree
   (`tenths`) are only tested, and a slip in one would change the claims with the code.
+- They take the expert's water as it comes too, and the goal, the right size and the blame for a cold
+  room all rest on it. It's proved that with that water, the expert's valves warm every room whose
+  radiator isn't undersized. That no valves could give every room its share with cooler water is only
+  tested. Every setting is tried in the cottage and two small flats, and every open one for the right
+  size in two call-outs. Elsewhere, only valves up to a notch wider than the expert's are tried.
 - They cover calls that return. It isn't proved that the page never panics, and some indexes and
   ranges are checked at run time.
 - No claim says what a view draws, or which house and settings it passes to the rules. Page tests
