@@ -39,3 +39,52 @@ The first four follow README.md's rules, but could mislead or hinder a trainee.
 5. **One unreadable move hides all work and awards, without a word.** With a saved notch of 9 at the
    bakery, the page opens as new, and the cottage's star is gone too. The old text is kept under
    `progress.unread`, but the page can't bring it back. I could only cause this by editing it by hand.
+
+## 2027-01-08, at c3c1272
+
+**One bug found,** which is rare and lost no work.
+
+### The bug: a link can fail while time is passing in another window
+
+- **Input.** In a new browser, close the cottage's bathroom valve six notches, and press "Until
+  settled". While the clock runs, and with that window still in view, open `?call-out=37` in a second
+  window. The clock runs for under two seconds, so I did this with a script, in Chromium.
+- **The right answer** is call-out 37 as it's found, with "Start over" disabled. The ticket and
+  README.md both say that opening a link goes to that call-out, and there's no work on one to ask about.
+- **What it did,** in 180 tries of the released page:
+  - 10 times, both windows ended up at the cottage. There was no message, the link was gone from the
+    address, and the saved call-out was still number 1.
+  - 3 times, call-out 37 opened with 0 h 05 min on its clock. A step of the cottage's wait had been
+    saved as work on the call-out, so "Start over" was enabled.
+
+It didn't happen in 30 tries with the clock stopped, or in 40 with the first tab hidden.
+
+### What I tried
+
+I looked where the review above didn't, and found nothing else wrong.
+
+- **The physics,** against a separate model that solves the pressures and the radiators another way.
+  In 150 houses on the released page, with random valves, water and radiators, every flow, settled
+  temperature and "Warm" agreed. So did the lowest water and electricity, for those valves and for
+  all wide open.
+- **The foreman's words,** following him through all 9999 call-outs. He never said that a cold room
+  takes more than its share, unless its radiator was undersized and had at least its fair share.
+- **Older versions.** A starred job from each of two earlier builds opened with the same adjustments
+  and star. An old tab that was left open couldn't overwrite a newly fitted radiator.
+- **Links** with broken `%` codes, with no `=`, and at `/index.html` and `//`. A link opened during a
+  wait, followed by Back or by waking a frozen tab.
+- **The keyboard,** with Enter held down, and Escape in each dialog. Double clicks on the debrief's
+  buttons at seven sizes of window. Dark mode, forced colors, and a phone on its side.
+
+### For the owner to decide
+
+The five questions above are still open.
+
+6. **A wait in a hidden tab takes away a link's question before he can answer.** In call-out 37, close
+   the kitchen's valve seven notches, press "Until settled", and go to another tab. Hidden, the wait
+   slows to a step a second, and was still running 15 seconds later. Open `?call-out=12`. The question
+   goes within a second, and he's left in call-out 37 with no message and no link in the address.
+   README.md allows it, since another tab changed something, but he may not notice that he's on the
+   wrong call-out. Should the page ask again, or say that the link wasn't followed?
+7. **The released page is blank unless it's at the top of its site.** Served from a folder, such as a
+   college's `/radiators/`, it shows nothing. That's Stet's default, but README.md doesn't say so.
