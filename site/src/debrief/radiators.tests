@@ -1,13 +1,15 @@
-import test_tabs { BrowserTab, open_tab }
+import test_tabs { BrowserTab, css, open_tab }
 import ../steps { refit_the_bakery_patiently, set_patiently, text }
 
 with test_tabs
 
-// Where the house's last room settles, and its finding.
-fn last_room(tab: BrowserTab) -> Text {
-  row = ".room-table tbody tr:last-child"
+// Where a room settles, and its finding. Rooms count from 1.
+fn room_row(tab: BrowserTab, number: Int) -> Text {
+  row = ".room-table tbody tr:nth-child({number})"
   text(tab, "{row} > :nth-child(4), {row} .status")
 }
+
+fn last_room(tab: BrowserTab) -> Text { room_row(tab, tab.count(css(".room-table tbody tr"))) }
 
 test "with 3500 W in the loft, nothing is said of an undersized radiator" {
   set_time_limit(2m)
@@ -99,4 +101,28 @@ test "a needless radiator lowers the expert's water, and not the goal" {
   expect text(tab, ".outcome h2 + p").ends_with("the goal was 41° or cooler.")
   expect text(tab, ".outcome .wrong-radiator")
     == "The bedroom's radiator was big enough. Balancing would have done."
+}
+
+test "a new radiator that's too small doesn't get a starved room blamed on the water" {
+  set_time_limit(2m)
+  both = "Short of water, and water too cool"
+  (water, dining, living, nursery) = each(
+    (44, "Warm", "20.7° | Short of water", "16.9° | Short of water"),
+    (40, "Warm", "19.2° | Short of water", "15.8° | Short of water"),
+    (38, "20.5° | Water too cool", "18.5° | {both}", "15.3° | {both}"),
+  )
+  tab = open_tab("/")
+  steps.visit_house(tab, 3)
+  steps.fit(tab, "Loft", "2000 W")
+  steps.click_times(tab, "Cooler water", 44 - water)
+  tab.click("Hand over")
+  expect room_row(tab, 2).ends_with(dining)
+  expect (room_row(tab, 3), room_row(tab, 6)) == (living, nursery)
+  expect text(tab, ".outcome .wrong-radiator").ends_with("Fit 3000 W.")
+  expect text(tab, ".entry:last-child .bar") == "45°"
+  if water == 44 {
+    expect last_room(tab) == "18.2° | New radiator too small"
+    expect tab.count(css(".room-table .status", text: "Warm")) == 5
+    expect text(tab, ".outcome h2 + p").starts_with("3 rooms will settle needlessly cold.")
+  }
 }
