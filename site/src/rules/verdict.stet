@@ -1,6 +1,6 @@
 // Judges a job. Nothing here is told the time or the present temperatures, so a verdict can only
 // depend on where the rooms settle.
-import ./house { Settings }
+import ./house { Settings, Water }
 import ./network { Flow }
 import ./sizing
 import ./valve
@@ -71,6 +71,20 @@ pub fn judge(visit: Visit, settings: Settings) -> Verdict {
   // No room is blamed on the balancing alone, if the water is cooler than the best could manage
   // with.
   claim if settings.water < visit.best.water { not result.findings.has(:starved) }
+
+  // Nobody is sent to turn the heat pump up past the goal. If the water is said to be too cool,
+  // there's a degree to spare, and if it alone is blamed, water that meets the goal warms the room.
+  claim every finding in result.findings {
+    if finding is :water_too_cool | :starved_and_too_cool { settings.water < visit.goal() }
+  }
+
+  claim every index, finding in result.findings {
+    if finding == :water_too_cool {
+      any water: Water {
+        water <= visit.goal() and home.reaches_target(index, solved, water)
+      }
+    }
+  }
 
   flow = visit.home.flow(settings.notches)
   findings =
