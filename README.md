@@ -78,9 +78,10 @@ The proofs hold for any house, radiators and settings. Words such as *undersized
   and that no house has two undersized radiators.
 
 **When the water and the valves are both wrong, both are named.**
-- Proved: Say that the water is cooler than the expert's, and a room is cold although its radiator is
-  open and big enough. If these valves would warm it at the expert's water, just the water is blamed.
-  If they wouldn't, the valves are blamed too.
+- Proved: Say that the water is below both the expert's and the goal, and a room is cold although its
+  radiator is open and big enough. If these valves would warm it at the cooler of those two, just the
+  water is blamed. If they wouldn't, the valves are blamed too. With the water at or above the goal,
+  no finding says that it's too cool.
 
 **The foreman's tips lead to a fair balance.**
 - Proved: He says to hand over just when the house is settled and balanced, with no room held back
@@ -159,9 +160,9 @@ settings.
   temperatures are read to a tenth first. The top of the debrief gives them, whatever the outcome.
   It costs the star, and changes no outcome, finding, lowest water, goal or tick. While a room is held
   back, the electricity for "Your valves" is followed by "with a room held back".
-- **"Water too cool"** is only found if these valves would warm the room at the expert's water. If
-  the water is below that and they wouldn't, the room is "Short of water, and water too cool", and
-  counts as one cold room.
+- **"Water too cool"** goes by the expert's water or the goal, whichever is cooler. It's only found if
+  the water is below that, and these valves would warm the room at it. If they wouldn't, the room is
+  "Short of water, and water too cool", and counts as one cold room.
 - **The foreman puts the valves before the water** while a room has that finding or is held back. He
   says to wait, to measure and to change a wrong radiator as usual, and otherwise gives a valve tip,
   and none about the water or handing over.

@@ -23,6 +23,7 @@ pub data Verdict { outcome: Outcome, findings: List<Finding> }
 pub fn judge(visit: Visit, settings: Settings) -> Verdict {
   spec home = visit.home
   spec solved = home.flow(settings.notches)
+  spec enough_water = min(visit.best.water, visit.original_best_water + 1)
   spec is_nobody_let_down = every index, room in home.rooms {
     settings.notches[index] != valve.closed
       and (room.most_watts() < room.heat_loss or home.reaches_target(index, solved, settings.water))
@@ -48,8 +49,8 @@ pub fn judge(visit: Visit, settings: Settings) -> Verdict {
     is_big_enough = room.most_watts() >= room.heat_loss
     misses_goal = sizing.misses_goal(visit, index)
     is_let_down = is_open and is_cold and is_big_enough and not misses_goal
-    is_too_cool = settings.water < visit.best.water
-    has_its_share = home.reaches_target(index, solved, visit.best.water)
+    is_too_cool = settings.water < enough_water
+    has_its_share = home.reaches_target(index, solved, enough_water)
     match result.findings[index] {
       :shut_off => not is_open
       :warm => is_open and not is_cold
@@ -68,9 +69,8 @@ pub fn judge(visit: Visit, settings: Settings) -> Verdict {
     }
   }
 
-  // No room is blamed on the balancing alone, if the water is cooler than the best could manage
-  // with.
-  claim if settings.water < visit.best.water { not result.findings.has(:starved) }
+  // No room is blamed on the balancing alone, if the water is below both the expert's and the goal.
+  claim if settings.water < enough_water { not result.findings.has(:starved) }
 
   // Nobody is sent to turn the heat pump up past the goal. If the water is said to be too cool,
   // there's a degree to spare, and if it alone is blamed, water that meets the goal warms the room.
@@ -132,7 +132,10 @@ fn finding_for(visit: Visit, settings: Settings, flow: Flow, index: Int) -> Find
   if room.is_warm_at(visit.home.settled_air(index, flow, settings.water)) { return :warm }
   if room.is_undersized() { return :undersized }
   if sizing.is_too_small(visit, index) { return :new_too_small }
-  if settings.water >= visit.best.water { return :starved }
-  if visit.home.is_short(index, flow, visit.best.water) { return :starved_and_too_cool }
+
+  // A new radiator that's too small lifts the expert's water above the goal.
+  enough_water = Water(min(visit.best.water, visit.goal()))
+  if settings.water >= enough_water { return :starved }
+  if visit.home.is_short(index, flow, enough_water) { return :starved_and_too_cool }
   :water_too_cool
 }
