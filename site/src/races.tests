@@ -69,3 +69,72 @@ test "a link opens its call-out as it's found, while another window's clock runs
     expect text(tab, ".elapsed, [aria-label=Bathroom] .notch") == "0 h 15 min | Valve 2"
   }
 }
+
+fn shown(tab: BrowserTab) -> Text { text(tab, ".masthead, main") }
+
+fn discard_if_asked(tab: BrowserTab) {
+  if tab.is_visible("Discard") { tab.click("Discard") }
+}
+
+type Change = link | other_house | start_over | new_house | valve | water | radiator | thermometer
+
+fn make(change: Change, tab: BrowserTab) {
+  match change {
+    :link => tab.visit("/?call-out=12")
+    :other_house => visit_house(tab, 2)
+    :start_over => tab.click("Start over")
+    :new_house => tab.click("New house")
+    :valve => throttle(tab, "Bathroom", 1)
+    :water => tab.click("Cooler water")
+    :radiator => steps.fit(tab, "Kitchen", "8000 W")
+    :thermometer => steps.clip(tab, "Kitchen flow")
+  }
+
+  discard_if_asked(tab)
+}
+
+test "no step of a clock undoes or adds to any change in another window" {
+  set_time_limit(3m)
+  first = open_tab("/?call-out=37")
+  throttle(first, "Kitchen", each(0, 7))
+  first.click("1 hour")
+  wait(130ms)
+  second = second_window(first, "/")
+  make(each(Change.all), second)
+  as_changed = shown(second)
+
+  run_race(each(Race.all), first, second)
+  for tab in [first, second] {
+    expect shown(tab) == as_changed
+    tab.reload()
+    expect shown(tab) == as_changed
+  }
+}
+
+test "nothing that's done in one house lands in another, which this window hasn't heard of" {
+  set_time_limit(3m)
+  first = open_tab("/?call-out=37")
+  throttle(first, "Kitchen", 2)
+  second = second_window(first, "/?call-out=12")
+  second.click("Discard")
+  throttle(second, "Kitchen", 3)
+  as_changed = shown(second)
+
+  deliver(all_stored(second), first, is_heard: false)
+  make(each(Change.start_over, :new_house, :valve, :water, :radiator, :thermometer), first)
+  expect shown(first) == as_changed
+  first.reload()
+  expect shown(first) == as_changed
+}
+
+test "an award doesn't land in another house, which this window hasn't heard of" {
+  set_time_limit(2m)
+  first = open_tab("/")
+  steps.rush_the_cottage(first)
+  if each(true, false) { steps.look_at_debrief(first) }
+  second = second_window(first, "/?call-out=12")
+
+  deliver(all_stored(second), first, is_heard: false)
+  first.click("Hand over")
+  expect shown(first) == shown(second) and not first.is_visible("Back to the valves")
+}
