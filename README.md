@@ -11,6 +11,7 @@ only been tried in Chromium.
     stet test           # needs Chromium too
     stet prove
     stet release        # writes the site to site/dist
+    stet build && slow/link_during_wait.mjs    # races two real windows, for a few minutes
 
 ## How to use it
 
@@ -128,6 +129,13 @@ The proofs hold for any house, radiators and settings. Words such as *undersized
 - Only tested: That the screen keeps up with the saved work, so that the card, its link and the picture
   agree, even after a change in another tab.
 
+**Time that passes in one house never counts in another.**
+- Proved: Once a step of the clock is saved, it and the time before it count only in the house that it
+  was saved for, and only until that work is next changed. They change no other house's work, and no
+  award. Work that has no such time, like all that was saved under older rules, opens just as it is.
+- Only tested: That the page saves each step for the house on screen, counts it once, and notes each
+  change of the work. That no step undoes a link or any other change in another window.
+
 ### Where the proofs stop
 
 - They take the physics as it comes. Where a room settles (`Room.settled_air`), what a radiator can
@@ -241,6 +249,18 @@ These must always hold:
 These must always hold:
 - A link names the same house for everyone, and carries nothing but its number.
 - The number on the job card, and in its link, is that of the house on screen.
+
+## Several tabs
+
+- **Every tab shows the same work.** Time passing in one, or any other change, stops the others' clocks
+  and closes their debriefs.
+- **A running clock can't undo a change.** Its time is saved apart from the work, until the next change
+  takes it in. A step that crosses with another tab's change is dropped.
+- **A press acts only on the work that it was meant for.** If another tab has just changed that, the
+  press does nothing, and the page shows the change.
+- **One gap is left,** since a browser has no lock on its storage. If two tabs each make a change
+  within a few milliseconds, such as a link in one and a turn of a valve in the other, one may be lost
+  with no word. Time passing isn't such a change.
 
 ## The code
 

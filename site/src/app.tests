@@ -253,3 +253,42 @@ test "a star that was earned with the loft held back, before that cost anything,
   steps.look_at_debrief(tab)
   expect text(tab, ".medal") == "★"
 }
+
+test "time alone is work, which counts once, and goes with a yes" {
+  tab = open_tab("/?call-out=37")
+  tab.click("15 min")
+  wait(1s)
+  tab.reload()
+  for label in ["New house", "Start over"] {
+    tab.click(label)
+    tab.click("Cancel")
+  }
+
+  tab.visit("/?call-out=12")
+  tab.click("Cancel")
+  expect text(tab, ".elapsed") == "0 h 15 min"
+
+  // A thermometer is clipped on while the clock runs.
+  tab.click("1 hour")
+  wait(130ms)
+  clip(tab, "Kitchen flow")
+  wait(1s)
+  tab.reload()
+  expect text(tab, ".elapsed") == "1 h 15 min"
+
+  tab.click("Start over")
+  tab.click("Discard")
+  tab.reload()
+  expect text(tab, ".elapsed") == "0 h 00 min" and tab.is_disabled("Start over")
+}
+
+test "saved work that can't be read opens as a new page" {
+  tab = open_tab("/")
+  as_new = tab.screen()
+  tab.click("15 min")
+  wait(1s)
+  throttle(tab, "Kitchen", 1)
+  tab.store(:local, "progress", `{"records":[["semi",{"award":"flawless"}],["cottage",3]]}`)
+  tab.reload()
+  expect tab.screen() == as_new
+}

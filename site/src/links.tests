@@ -221,3 +221,12 @@ test "a link that won't copy is shown, until the house changes" with Copier = Re
   tab.click("Copy link")
   expect below_site(text(tab, ".copying")) == "/?call-out=38"
 }
+
+test "a link to the call-out that's on screen doesn't stop another tab's clock" {
+  first = open_tab("/?call-out=37")
+  first.click("1 hour")
+  wait(130ms)
+  second = open_tab("/?call-out=37")
+  wait(1s)
+  expect text(first, ".elapsed") == "1 h 00 min" and first.screen() == second.screen()
+}

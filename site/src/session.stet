@@ -11,6 +11,7 @@ import ./rules/progress { Address, Award, Progress }
 import ./rules/temperatures { step_minutes }
 import ./rules/thermometers { Spot }
 import ./rules/valve { Notch }
+import ./rules/waited { Waited }
 
 // The real time that one step of pretend time takes.
 const step_time = 40ms
@@ -18,8 +19,10 @@ const step_time = 40ms
 type Wait = stopped | minutes(Int) | until_settled
 
 live saved = storage.slot("progress", Progress {}, on.outside_change: follow_other_tab())
+live saved_time = storage.slot("waited", Waited {}, on.outside_change: follow_other_clock())
+live kept = @saved_time.value.added_to(@saved.value)
 
-pub var current = @saved.value.job()
+pub var current = @kept.job()
 pub var is_debriefing = false
 pub var has_bad_link = false
 var waiting = Wait.stopped
@@ -27,14 +30,14 @@ var waiting = Wait.stopped
 // The debrief shows no adjustment that a later click could change.
 tested claim if @is_debriefing { @current.listed == @current.adjustments.size }
 
-pub live address = @saved.value.address
-pub live house_number = @saved.value.house_number()
-pub live has_begun = not @saved.value.record_at(@address).moves.is_empty()
+pub live address = @kept.address
+pub live house_number = @kept.house_number()
+pub live has_begun = not @kept.record_at(@address).moves.is_empty()
 pub live home = @current.visit.home
 pub live settings = @current.settings
 pub live flow = @home.flow(@settings.notches)
 
-pub fn award_at(place: Address) -> Award { @saved.value.record_at(place).award }
+pub fn award_at(place: Address) -> Award { @kept.record_at(place).award }
 
 // Touching a control stops the clock, so that a few quick clicks count as one adjustment.
 pub fn turn_valve(room: Int, notches: Int) {
@@ -63,10 +66,11 @@ pub fn wait_minutes(minutes: Int) {
 pub fn wait_until_settled() { @waiting = :until_settled }
 
 pub fn hand_over() {
+  award = progress.award_for(@current)
+  if not save(it => it.earn(award)) { return }
+
   // With nothing new to list there's nothing to save, so an untouched house stays untouched.
   if @current.listed < @current.adjustments.size { make(:hand_over) }
-  award = progress.award_for(@current)
-  @saved.change(it => it.earn(award))
   @waiting = :stopped
   @is_debriefing = true
 }
@@ -74,27 +78,24 @@ pub fn hand_over() {
 pub fn close_debrief() { @is_debriefing = false }
 
 pub fn go_to(place: Address) {
-  @saved.change(it => it.address = place)
-  resume()
+  if save(it => it.address = place) { resume() }
 }
 
 pub action start_over() {
   skip if running
 
   if not await may_discard("You keep any award that it has earned.") { return }
-  @saved.change(it => it.start_over())
-  resume()
+  if save(it => it.start_over()) { resume() }
 }
 
 pub action take_next_call_out() {
   skip if running
 
-  if not @saved.value.record_at(:call_out).is_blank() {
+  if not @kept.record_at(:call_out).is_blank() {
     if not await may_discard("You can't come back to it, and any award goes with it.") { return }
   }
 
-  @saved.change(it => it.take_next_call_out())
-  resume()
+  if save(it => it.take_next_call_out()) { resume() }
 }
 
 // The link is taken out of the address first, so that a reload doesn't follow it again.
@@ -115,13 +116,12 @@ action open_call_out(number: call_out.Number) {
   skip if running
 
   // The question names the call-out, since a set house may be on screen behind it.
-  if not @saved.value.loses_nothing_by_opening(number) {
+  if not @kept.loses_nothing_by_opening(number) {
     detail = "This link opens call-out {number} in its place. Any award goes with the work."
-    if not await may_discard(detail, house: "call-out {@saved.value.call_out_number}") { return }
+    if not await may_discard(detail, house: "call-out {@kept.call_out_number}") { return }
   }
 
-  @saved.change(it => it.open_call_out(number))
-  resume()
+  if save(it => it.open_call_out(number)) { resume() }
 }
 
 fn may_discard(detail: Str, house: Str = "this house") -> Bool {
@@ -134,8 +134,30 @@ fn may_discard(detail: Str, house: Str = "this house") -> Bool {
 }
 
 fn make(move: Move) {
-  diary.perform(edit @current, move)
-  @saved.change(it => it.note(move))
+  if save(it => it.note(move)) { diary.perform(edit @current, move) }
+}
+
+// Saves a change, along with the time that has passed before it. It was meant for the work on
+// screen, so if another tab turns out to have changed that, this returns false and saves nothing.
+fn save(make_change: fn(edit Progress)) -> Bool {
+  seen = copy @saved.value
+  hear_other_tabs()
+  if @saved.value != seen { return false }
+
+  var changed = copy @kept
+  make_change(edit changed)
+  if changed != @kept {
+    @saved.set(Progress { ..changed, revision: changed.revision + 1 })
+    @saved_time.set(Waited {})
+  }
+
+  true
+}
+
+// Another tab's write can be read a moment before the browser says that it's there.
+fn hear_other_tabs() {
+  @saved.read_again()
+  @saved_time.read_again()
 }
 
 // A question that's still open is withdrawn, since it was about the work as it stood.
@@ -146,8 +168,13 @@ fn follow_other_tab() {
   resume()
 }
 
+// A step that was saved too late to count changes nothing.
+fn follow_other_clock() {
+  if @kept.job() != @current { follow_other_tab() }
+}
+
 fn resume() {
-  resumed = @saved.value.job()
+  resumed = @kept.job()
   if resumed.visit.original != @current.visit.original { @has_bad_link = false }
   @current = resumed
   @waiting = :stopped
@@ -159,7 +186,10 @@ task pass_time {
 
   loop {
     await sleep(step_time)
-    make(:wait(1))
+    hear_other_tabs()
+    if @waiting == :stopped { return }
+    @saved_time.set(@saved_time.value.after_step(@saved.value))
+    diary.perform(edit @current, :wait(1))
     @waiting = match @waiting {
       :minutes(left) if left > step_minutes => :minutes(left - step_minutes)
       :until_settled if not @current.is_settled() => :until_settled

@@ -31,6 +31,8 @@ pub data Progress {
   address: Address = :cottage,
   call_out_number: call_out.Number = 1,
   records: Map<Address, Record> = Map(),
+  // How many changes have been saved. Time passing isn't one.
+  revision: Int = 0,
 }
 
 pub Progress is Json
@@ -50,7 +52,7 @@ pub fn Progress.house_number(self) -> call_out.Number? {
 pub fn Progress.record_at(self, address: Address) -> Record { @records.get(address) else Record {} }
 
 // Every other house has the work and the award that it had.
-spec fn Progress.differs_only_at(self, was: Progress, changed: Address) -> Bool {
+pub spec fn Progress.differs_only_at(self, was: Progress, changed: Address) -> Bool {
   (changed == :call_out or @call_out_number == was.call_out_number)
     and (every other: Address {
       other == changed or @record_at(other) == was.record_at(other)
