@@ -230,3 +230,82 @@ test "a link to the call-out that's on screen doesn't stop another tab's clock" 
   wait(1s)
   expect text(first, ".elapsed") == "1 h 00 min" and first.screen() == second.screen()
 }
+
+// The kitchen takes hours to settle, so this clock runs for more than a second.
+fn start_a_long_wait() -> BrowserTab {
+  tab = open_tab("/?call-out=37")
+  throttle(tab, "Kitchen", 7)
+  tab.click("Until settled")
+  wait(130ms)
+  tab
+}
+
+test "a link's question outlasts another tab's wait" {
+  first = start_a_long_wait()
+  second = open_tab("/?call-out=12")
+  wait(6s)
+  expect text(first, ".settling") == "Settled"
+  expect second.is_visible("Discard your work on call-out 37?")
+  second.click("Cancel")
+  expect text(second, "[aria-label=Kitchen] .notch, .job-card h2") == "Valve 1 | Call-out 37"
+  expect second.count(css("[role=alert]")) == 0 and first.screen() == second.screen()
+}
+
+test "a yes to a link ends another tab's wait, and both show the call-out as it's found" {
+  first = start_a_long_wait()
+  second = open_tab("/?call-out=12")
+  wait(200ms)
+  expect text(first, ".settling") == "Not settled"
+  second.click("Discard")
+  wait(6s)
+  for tab in [first, second] {
+    expect text(tab, ".elapsed, .job-card h2") == "0 h 00 min | Call-out 12"
+    expect tab.is_disabled("Start over") and tab.count(css("[role=alert]")) == 0
+  }
+}
+
+test "the question of starting over outlasts another tab's wait" {
+  first = start_a_long_wait()
+  second = open_tab("/")
+  second.click("Start over")
+  wait(each(200ms, 6s))
+  second.click("Discard")
+  wait(6s)
+  for tab in [first, second] {
+    expect text(tab, ".elapsed, [aria-label=Kitchen] .notch") == "0 h 00 min | Valve 8"
+  }
+}
+
+const not_opened =
+  "Call-out 12 wasn't opened, because something changed in another tab. Open its link again."
+
+test "a link whose question is withdrawn says so, until a reload or the next change of house" {
+  first = open_tab("/?call-out=37")
+  throttle(first, "Kitchen", 1)
+  second = open_tab("/?call-out=12")
+  if each(true, false) {
+    throttle(first, "Kitchen", 1)
+    expect text(second, "[aria-label=Kitchen] .notch, .job-card h2") == "Valve 6 | Call-out 37"
+  } else {
+    visit_house(first, 1)
+    expect selected(second) == "Wren Cottage"
+  }
+
+  expect second.is_visible(not_opened) and not second.is_visible("Discard")
+  expect not first.is_visible(not_opened)
+
+  // None of these changes the house.
+  throttle(first, "Kitchen", 1)
+  first.click("15 min")
+  wait(1s)
+  throttle(second, "Kitchen", 1)
+  expect second.is_visible(not_opened)
+
+  match each(1, 2, 3) {
+    1 => visit_house(second, 3)
+    2 => visit_house(first, 3)
+    else => second.reload()
+  }
+
+  expect not second.is_visible(not_opened)
+}
