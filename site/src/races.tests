@@ -1,7 +1,7 @@
 // A window has its own copy of the storage, and hears of another's writes a moment late. Here two
 // browsers play the windows, and the test carries the writes between them.
 import test_tabs { BrowserTab, open_blank_tab, open_tab, wait }
-import ./steps { text, throttle, visit_house }
+import ./steps { Change, make, text, throttle, visit_house }
 
 with test_tabs
 
@@ -71,27 +71,6 @@ test "a link opens its call-out as it's found, while another window's clock runs
 }
 
 fn shown(tab: BrowserTab) -> Text { text(tab, ".masthead, main") }
-
-fn discard_if_asked(tab: BrowserTab) {
-  if tab.is_visible("Discard") { tab.click("Discard") }
-}
-
-type Change = link | other_house | start_over | new_house | valve | water | radiator | thermometer
-
-fn make(change: Change, tab: BrowserTab) {
-  match change {
-    :link => tab.visit("/?call-out=12")
-    :other_house => visit_house(tab, 2)
-    :start_over => tab.click("Start over")
-    :new_house => tab.click("New house")
-    :valve => throttle(tab, "Bathroom", 1)
-    :water => tab.click("Cooler water")
-    :radiator => steps.fit(tab, "Kitchen", "8000 W")
-    :thermometer => steps.clip(tab, "Kitchen flow")
-  }
-
-  discard_if_asked(tab)
-}
 
 test "no step of a clock undoes or adds to any change in another window" {
   set_time_limit(3m)

@@ -32,6 +32,24 @@ pub fn look_at_debrief(tab: BrowserTab) {
   tab.click("Back to the valves")
 }
 
+// What he can do to the work in a call-out, apart from handing it over or waiting.
+pub type Change = link | other_house | start_over | new_house | valve | water | radiator | thermometer
+
+pub fn make(change: Change, tab: BrowserTab) {
+  match change {
+    :link => tab.visit("/?call-out=12")
+    :other_house => visit_house(tab, 2)
+    :start_over => tab.click("Start over")
+    :new_house => tab.click("New house")
+    :valve => throttle(tab, "Bathroom", 1)
+    :water => tab.click("Cooler water")
+    :radiator => fit(tab, "Kitchen", "8000 W")
+    :thermometer => clip(tab, "Kitchen flow")
+  }
+
+  if tab.is_visible("Discard") { tab.click("Discard") }
+}
+
 pub fn text(tab: BrowserTab, selector: Str) -> Text { tab.texts(css(selector)).join(" | ") }
 
 // Leaves the cottage's valves at 4, 3, 2 and 8, and its water at 41°, without waiting at all.

@@ -1,0 +1,81 @@
+// The questions that are asked before work is discarded.
+import test_tabs { BrowserTab, css, open_tab, wait }
+import ./rules/call_out
+import ./steps { Change, make, text, throttle }
+
+with test_tabs
+
+type Question = link | start_over | new_house
+
+fn ask(question: Question, tab: BrowserTab) {
+  match question {
+    :link => tab.visit("/?call-out=12")
+    :start_over => tab.click("Start over")
+    :new_house => tab.click("New house")
+  }
+}
+
+fn alerts(tab: BrowserTab) -> Text { text(tab, "main [role=alert]") }
+
+test "time in another tab withdraws no question, any change does, and a link never fails unsaid" {
+  set_time_limit(3m)
+  (question, change) = (each(Question.all), each(Change.all))
+  other = open_tab("/?call-out=37")
+  throttle(other, "Kitchen", 1)
+  asking = open_tab("/")
+  ask(question, asking)
+
+  other.click("1 hour")
+  wait(130ms)
+  expect asking.is_visible("Discard") and text(asking, ".elapsed") == "0 h 15 min"
+
+  make(change, other)
+  expect not asking.is_visible("Discard")
+  expect text(asking, ".workbench") == text(other, ".workbench")
+  if question == :link and text(asking, ".job-card h2") != "Call-out 12" {
+    expect alerts(asking).starts_with("Call-out 12 wasn't opened")
+  } else {
+    expect alerts(asking) == ""
+  }
+}
+
+test "a link that has been answered says nothing of a later change" {
+  other = open_tab("/?call-out=37")
+  throttle(other, "Kitchen", 1)
+  asking = open_tab("/?call-out=12")
+  asking.click(each("Cancel", "Discard"))
+  make(:other_house, other)
+  expect alerts(asking) == ""
+}
+
+test "a yes that comes just after another tab's change discards nothing, and the link says so" {
+  tab = open_tab("/?call-out=37")
+  throttle(tab, "Kitchen", 1)
+  earlier = tab.stored(:local, "progress")
+  throttle(tab, "Kitchen", 1)
+  ask(:link, tab)
+  tab.store(:local, "progress", earlier, is_heard: false)
+  tab.click("Discard")
+  expect text(tab, "[aria-label=Kitchen] .notch, .job-card h2") == "Valve 7 | Call-out 37"
+  expect alerts(tab).starts_with("Call-out 12 wasn't opened")
+}
+
+test "the debrief's question outlasts another tab's wait, but not its hand-over" {
+  set_time_limit(2m)
+  best = call_out.visit(1).best
+  asking = open_tab("/")
+  steps.set_patiently(asking, :call_out, [], best.notches.map(it => Int(it)), best.water)
+  other = open_tab("/")
+  asking.click("Hand over")
+  asking.click("Next house")
+  other.click("15 min")
+  wait(1s)
+  asking.click("Discard")
+  expect text(other, ".elapsed, .job-card h2") == "0 h 00 min | Call-out 2"
+
+  throttle(other, "Kitchen", 1)
+  ask(:new_house, asking)
+  expect asking.is_visible("Discard")
+  other.click("Hand over")
+  expect not asking.is_visible("Discard")
+}
