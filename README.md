@@ -113,7 +113,7 @@ The proofs hold for any house, radiators and settings. Words such as *undersized
   hand-over or starting over changes no other house's work or award.
 - Only tested: That nothing else loses work, such as a move or a hand-over in the same house, a visit
   to another, or a reload. That the page checks and asks about the right house, and withdraws the
-  question if another tab changes anything.
+  question if another tab changes anything but the time.
 
 **A link names one house, and carries nothing but its number.**
 - Proved: A link adds just `?call-out=` and the number to an address. Once a link's number has been
@@ -122,7 +122,8 @@ The proofs hold for any house, radiators and settings. Words such as *undersized
   goes to the next number.
 - Only tested: That the address is the page's own, with nothing after it. Picking the number out of a
   link, and that the page then goes to that call-out, and does so only once. That a number gives the
-  same house in a new browser. Copying, where a stand-in plays the browser that refuses.
+  same house in a new browser. Copying, where a stand-in plays the browser that refuses. That a link
+  opens its call-out, asks first or says why it didn't, whatever another tab's clock is doing.
 
 **The number is that of the house on screen.**
 - Proved: In the saved work, only a call-out has a number, and its house is made from that number.
@@ -237,6 +238,9 @@ These must always hold:
   replaces it. If the one that he has holds work or an award, he's asked, and the question names both
   numbers. After a no, the page is as it would have been without the link. The ticket has no such
   question, but work mustn't be lost by accident.
+- **If its question is withdrawn,** the page says that the call-out wasn't opened, and to open the link
+  again, until he reloads or the house next changes. It says nothing if the other tab's change has put
+  him in that call-out, or after "Cancel".
 - **A link acts once,** whatever comes of it. It's taken out of the address at once, so a reload shows
   the house that was on screen.
 - **A bad link** has anything after `call-out=` but plain digits that make a number from 1 to 9999.
@@ -249,11 +253,15 @@ These must always hold:
 These must always hold:
 - A link names the same house for everyone, and carries nothing but its number.
 - The number on the job card, and in its link, is that of the house on screen.
+- A link opens its call-out, asks first, or says why it didn't, whatever another tab's clock is doing.
+- Time that passes in one house never counts in another.
 
 ## Several tabs
 
 - **Every tab shows the same work.** Time passing in one, or any other change, stops the others' clocks
   and closes their debriefs.
+- **Time passing withdraws no question** in another tab, whether it's a link's, or that of "Start over"
+  or "New house". Any other change does.
 - **A running clock can't undo a change.** Its time is saved apart from the work, until the next change
   takes it in. A step that crosses with another tab's change is dropped.
 - **A press acts only on the work that it was meant for.** If another tab has just changed that, the

@@ -9,7 +9,7 @@ import ./job_card { JobCard }
 import ./rules/call_out
 import ./rules/progress { Address, Award }
 import ./scene/scene { Scene }
-import ./session
+import ./session { LinkFailure }
 import ./toolbar { Toolbar }
 
 with Copier = BrowserCopier {}
@@ -44,10 +44,8 @@ view Page() {
       </tabs.Tabs>
     </header>
     <main>
-      if session.has_bad_link {
-        <p class="alert warning bad-link" role="alert">
-          "There's no call-out with that number. They run from 1 to {call_out.last_number}."
-        </p>
+      if session.link_failure is some(failure) {
+        <p class="alert warning bad-link" role="alert">{explain(failure)}</p>
       }
       <tabs.Panel id="houses" class="workbench">
         <div class="site">
@@ -59,6 +57,15 @@ view Page() {
     if session.is_debriefing { <Debrief work={session.current}/> }
     <dialog.ConfirmDialog/>
   </div>
+}
+
+fn explain(failure: LinkFailure) -> Text {
+  match failure {
+    :no_such_call_out =>
+      "There's no call-out with that number. They run from 1 to {call_out.last_number}."
+    :withdrawn(number) => "Call-out {number} wasn't opened, because something changed in "
+      + "another tab. Open its link again."
+  }
 }
 
 view Medal(award: Award) {

@@ -121,7 +121,8 @@ test "a link's question is withdrawn if another tab changes anything" {
   visit_house(other, 4)
   throttle(other, "Kitchen", 1)
   expect not asking.is_visible("Discard") and heading(asking) == "Call-out 12"
-  expect asking.screen() == other.screen()
+  expect text(asking, ".masthead, .workbench") == text(other, ".masthead, .workbench")
+  expect text(asking, "[role=alert]").starts_with("Call-out 37 wasn't opened")
 }
 
 test "a tab that was already open follows a link that's opened in a new one" {

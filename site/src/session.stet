@@ -6,6 +6,7 @@ import widgets/dialog
 import ./rules/call_out
 import ./rules/diary { Move }
 import ./rules/house { Water }
+import ./rules/job { Job }
 import ./rules/link
 import ./rules/progress { Address, Award, Progress }
 import ./rules/temperatures { step_minutes }
@@ -18,13 +19,17 @@ const step_time = 40ms
 
 type Wait = stopped | minutes(Int) | until_settled
 
+// Why a link didn't open a call-out.
+pub type LinkFailure = no_such_call_out | withdrawn(call_out.Number)
+
 live saved = storage.slot("progress", Progress {}, on.outside_change: follow_other_tab())
 live saved_time = storage.slot("waited", Waited {}, on.outside_change: follow_other_clock())
 live kept = @saved_time.value.added_to(@saved.value)
 
 pub var current = @kept.job()
 pub var is_debriefing = false
-pub var has_bad_link = false
+pub var link_failure: LinkFailure? = none
+var linked_number: call_out.Number? = none
 var waiting = Wait.stopped
 
 // The debrief shows no adjustment that a later click could change.
@@ -102,7 +107,11 @@ pub action take_next_call_out() {
 task follow_link {
   named = router.query(link.parameter) else return
   router.replace(page_path())
-  if link.number_in(named) is some(number) { open_call_out(number) } else { @has_bad_link = true }
+  @linked_number = link.number_in(named)
+  match @linked_number {
+    some(number) => open_call_out(number)
+    none => @link_failure = :no_such_call_out
+  }
 }
 
 pub fn link_to(number: call_out.Number) -> Text {
@@ -162,20 +171,24 @@ fn hear_other_tabs() {
 
 // A question that's still open is withdrawn, since it was about the work as it stood.
 fn follow_other_tab() {
+  unopened = if open_call_out.running { @linked_number } else { none }
   start_over.stop()
   take_next_call_out.stop()
   open_call_out.stop()
   resume()
+  if unopened is some(number) and @house_number != number { @link_failure = :withdrawn(number) }
 }
 
-// A step that was saved too late to count changes nothing.
+// Time withdraws no question, and a step that was saved too late to count changes nothing.
 fn follow_other_clock() {
-  if @kept.job() != @current { follow_other_tab() }
+  resumed = @kept.job()
+  if resumed != @current { show(resumed) }
 }
 
-fn resume() {
-  resumed = @kept.job()
-  if resumed.visit.original != @current.visit.original { @has_bad_link = false }
+fn resume() { show(@kept.job()) }
+
+fn show(take resumed: Job) {
+  if resumed.visit.original != @current.visit.original { @link_failure = none }
   @current = resumed
   @waiting = :stopped
   @is_debriefing = false
