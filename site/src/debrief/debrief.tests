@@ -203,3 +203,14 @@ test "the longest findings aren't cut off on a phone" {
     expect finding.x + finding.width <= section.x + section.width
   }
 }
+
+test "a room that's held back as it's found isn't put down to his valves" {
+  tab = open_tab("/?call-out=109")
+  tab.click("Hand over")
+  expect text(tab, ".outcome .held-back")
+    == "The living room's radiator is too small, which isn't your fault. "
+      + "But as the valves stand it settles at 17.1°, where a fair share of water gives 17.8°."
+  expect tab.texts(test_tabs.in_row("Guest room", css(".status"))) == ["Short of water"]
+  expect text(tab, ".own .bar") == "45°"
+    and text(tab, ".own .use").ends_with("with a room held back")
+}
