@@ -1,4 +1,5 @@
 import test_tabs { css, open_tab, wait }
+import ../rules/samples { AnyHouse }
 import ../steps { click_times, cells, rush_the_cottage, settle, text, throttle, visit_house }
 
 with test_tabs
@@ -213,4 +214,15 @@ test "a room that's held back as it's found isn't put down to his valves" {
   expect tab.texts(test_tabs.in_row("Guest room", css(".status"))) == ["Short of water"]
   expect text(tab, ".own .bar") == "45°"
     and text(tab, ".own .use").ends_with("with a room held back")
+}
+
+test "in any untouched house, a held-back room only gets him told that it isn't his fault" (
+  sample: AnyHouse,
+) {
+  set_time_limit(2m)
+  work = Job(sample.visit())
+  for room in work.held_back_rooms() {
+    (earlier, later) = held_back_note(work, room).lower_ascii().cut_text("isn't your fault")
+    expect not earlier.contains("you") and later is some(rest) and not rest.contains("you")
+  }
 }
