@@ -166,9 +166,10 @@ settings.
   that would carry its most watts with a drop of 8°.
 - **Held back** means that a room's radiator is undersized, its valve is open, it settles below its
   target, and it would settle more than 0.5° warmer on its fair share of the same water. Both
-  temperatures are read to a tenth first. The top of the debrief gives them, whatever the outcome.
-  It costs the star, and changes no outcome, finding, lowest water, goal or tick. While a room is held
-  back, the electricity for "Your valves" is followed by "with a room held back".
+  temperatures are read to a tenth first. The top of the debrief gives them, whatever the outcome,
+  and doesn't say who set the valves, since some call-outs begin that way. It costs the star, and
+  changes no outcome, finding, lowest water, goal or tick. While a room is held back, the electricity
+  for "Your valves" is followed by "with a room held back".
 - **"Water too cool"** goes by the expert's water or the goal, whichever is cooler. It's only found if
   the water is below that, and these valves would warm the room at it. If they wouldn't, the room is
   "Short of water, and water too cool", and counts as one cold room.

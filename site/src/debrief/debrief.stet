@@ -93,8 +93,9 @@ fn summary(work: Job, judged: Verdict) -> Text {
 
 fn held_back_note(work: Job, room: Int) -> Text {
   (home, water) = (work.visit.home, work.settings.water)
+  own_air = home.settled_air(room, work.flow(), water)
   "The {home.rooms[room].name.lower_ascii()}'s radiator is too small, which isn't your fault. "
-    + "But your valves hold it at {degrees(home.settled_air(room, work.flow(), water))}, "
+    + "But as the valves stand it settles at {degrees(own_air)}, "
     + "where a fair share of water gives {degrees(home.fair_air(room, water))}."
 }
 

@@ -147,7 +147,7 @@ test "holding the loft back costs the star, and nothing else" {
   expect cells(tab, ".room-table", 6) == "Warm | ".repeat(7) + "Radiator too small, not your fault"
   expect text(tab, ".outcome .held-back")
     == "The loft's radiator is too small, which isn't your fault. "
-      + "But your valves hold it at {air}, where a fair share of water gives 15.8°."
+      + "But as the valves stand it settles at {air}, where a fair share of water gives 15.8°."
   tab.click("Back to the valves")
   expect text(tab, ".medal") == "✓"
 }
