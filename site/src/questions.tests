@@ -79,3 +79,15 @@ test "the debrief's question outlasts another tab's wait, but not its hand-over"
   other.click("Hand over")
   expect not asking.is_visible("Discard")
 }
+
+test "a new house warns that the work goes, and a link brings the house back" {
+  tab = open_tab("/?call-out=37")
+  as_found = tab.screen()
+  throttle(tab, "Kitchen", 1)
+  tab.click("New house")
+  expect tab.is_visible("Discard your work on this house?")
+  expect tab.is_visible("You can't get the work back, and any award goes with it.")
+  tab.click("Discard")
+  tab.visit("/?call-out=37")
+  expect tab.screen() == as_found
+}
