@@ -1,6 +1,8 @@
 // The questions that are asked before work is discarded.
-import test_tabs { BrowserTab, css, open_tab, wait }
+import json
+import test_tabs { BrowserTab, open_blank_tab, open_tab, wait }
 import ./rules/call_out
+import ./rules/progress { Progress }
 import ./steps { Change, make, text, throttle }
 
 with test_tabs
@@ -90,4 +92,32 @@ test "a new house warns that the work goes, and a link brings the house back" {
   tab.click("Discard")
   tab.visit("/?call-out=37")
   expect tab.screen() == as_found
+}
+
+// What each warning tells him that he'll find if he comes back.
+fn says_award_stays(warning: Str) -> Bool {
+  match warning {
+    "You keep any award that it has earned." => true
+    "You can't get the work back, and any award goes with it." => false
+    "This link opens call-out 12 in its place. Any award goes with the work." => false
+    else => panic("a new warning has to be checked against what a yes does")
+  }
+}
+
+test "after any yes the house is there to come back to, less just what he was warned of" {
+  number = each(1, 37, 9999)
+  as_found = text(open_tab("/?call-out={number}", browser: "new"), ".workbench")
+  var saved = Progress { address: :call_out, call_out_number: number }
+  saved.note(:turn(0, 3))
+  saved.earn(:flawless)
+  tab = open_blank_tab()
+  tab.store(:local, "progress", json.encode(saved))
+  tab.visit("/")
+
+  ask(each(Question.all), tab)
+  keeps_award = says_award_stays(text(tab, "dialog p"))
+  tab.click("Discard")
+  tab.visit("/?call-out={number}")
+  expect text(tab, ".workbench") == as_found and not tab.is_visible("Discard")
+  expect text(tab, ".medal") == if keeps_award { "★" } else { "" }
 }
