@@ -97,7 +97,7 @@ pub action take_next_call_out() {
   skip if running
 
   if not @kept.record_at(:call_out).is_blank() {
-    if not await may_discard("You can't come back to it, and any award goes with it.") { return }
+    if not await may_discard("You can't get the work back, and any award goes with it.") { return }
   }
 
   if save(it => it.take_next_call_out()) { resume() }
