@@ -267,15 +267,25 @@ These must always hold:
   takes it in. A step that crosses with another tab's change is dropped.
 - **A press acts only on the work that it was meant for.** If another tab has just changed that, the
   press does nothing, and the page shows the change.
-- **One gap is left,** since a browser has no lock on its storage. If two tabs each make a change
-  within a few milliseconds, such as a link in one and a turn of a valve in the other, one may be lost
-  with no word. Time passing isn't such a change.
+
+## Limits
+
+- **A starred job can beat the expert's water.** The expert gives an undersized radiator its whole fair
+  share, while a trainee is forgiven 0.5°.
+- **Saved work that can't be read opens as a new page,** with no work or awards.
+- **The page has to be served from the top of its site.** From a folder, it's blank.
+- **A browser has no lock on its storage.** If two tabs each make a change within a few milliseconds,
+  such as a link in one and a turn of a valve in the other, one may be lost with no word. Time passing
+  isn't such a change.
+- **Once the browser's storage is full,** the page says so and carries on. A reload then loses what
+  couldn't be saved, and may lose the time that had passed just before it.
 
 ## The code
 
 In site/src, rules/ has the physics and the judging, with no vars or views. session.stet has the
-state, and scene/, charts/ and debrief/ draw it. In rules/, conservation.stet and plumbing.stet hold
-only proofs.
+state, and scene/, charts/ and debrief/ draw it. Every change to the work goes through `save` in
+session.stet, and the clock never does. In rules/, conservation.stet and plumbing.stet hold only
+proofs.
 
 The page uses Stet's look, icons, tabs, dialogs, menus and extra/data_table. The charts are drawn by
 hand, since this copy of Stet has no part for them. It leaves out toasts and tooltips, because a tip

@@ -157,6 +157,8 @@ fn save(make_change: fn(edit Progress)) -> Bool {
   make_change(edit changed)
   if changed != @kept {
     @saved.set(Progress { ..changed, revision: changed.revision + 1 })
+
+    // Left there, the time could count again if the work became unreadable and began afresh.
     @saved_time.set(Waited {})
   }
 

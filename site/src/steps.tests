@@ -33,7 +33,15 @@ pub fn look_at_debrief(tab: BrowserTab) {
 }
 
 // What he can do to the work in a call-out, apart from handing it over or waiting.
-pub type Change = link | other_house | start_over | new_house | valve | water | radiator | thermometer
+pub type Change =
+  | link
+  | other_house
+  | start_over
+  | new_house
+  | valve
+  | water
+  | radiator
+  | thermometer
 
 pub fn make(change: Change, tab: BrowserTab) {
   match change {
