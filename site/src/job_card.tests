@@ -7,7 +7,7 @@ with test_tabs
 // What a trainee can do that changes his saved work.
 type Meddling = turn_valve | let_time_pass | go_elsewhere | work_elsewhere | take_new_house
 
-test "a yes discards no work that has changed in another tab since the question was asked" {
+test "a yes discards nothing but time that another tab has added since the question was asked" {
   (button, meddling) = (each("Start over", "New house"), each(Meddling.all))
   (asking, other) = (open_tab("/"), open_tab("/"))
   for number in [1, 4] {
@@ -33,9 +33,16 @@ test "a yes discards no work that has changed in another tab since the question 
   }
 
   wait(1s)
-  saved = other.stored(:local, "progress")
-  if asking.is_visible("Discard") { asking.click("Discard") }
-  expect asking.stored(:local, "progress") == saved
+  if meddling == :let_time_pass {
+    asking.click("Discard")
+    expect text(other, ".elapsed, [aria-label=Kitchen] .notch") == "0 h 00 min | Valve 8"
+    visit_house(other, 1)
+    expect text(other, "[aria-label=Kitchen] .notch") == "Valve 7"
+  } else {
+    saved = other.stored(:local, "progress")
+    if asking.is_visible("Discard") { asking.click("Discard") }
+    expect asking.stored(:local, "progress") == saved
+  }
 
   // He can still ask again.
   asking.click("Start over")
