@@ -292,3 +292,108 @@ test "saved work that can't be read opens as a new page" {
   tab.reload()
   expect tab.screen() == as_new
 }
+
+test "the example in README.md runs as shown" {
+  tab = open_tab("/")
+  for (room, notches) in [("Bathroom", 6), ("Living room", 3)] {
+    throttle(tab, room, notches)
+    settle(tab)
+  }
+
+  tab.click("Cooler water")
+  settle(tab)
+  expect text(tab, ".water, .elapsed") == "41° | 7 h 20 min"
+  expect text(tab, ".notch") == "Valve 5 | Valve 8 | Valve 2 | Valve 8"
+  expect text(tab, ".room .air") == "21.5° | 22.1° | 22.5° | 19.0°"
+
+  tab.click("Hand over")
+  expect text(tab, ".outcome h2") == "Balanced" and text(tab, ".timing").starts_with("★ You")
+  expect text(tab, ".own dt, .own dd") == "Your valves | 41° | 22.2 kWh a day"
+  expect text(tab, ".entry:first-child > *") == "All valves wide open | 50° | 33.2 kWh a day"
+}
+
+test "a starred job can beat the expert's water" {
+  set_time_limit(2m)
+  tab = open_tab("/?call-out=13")
+  for (room, notch) in [
+    ("Kitchen", 6), ("Dining room", 6), ("Nursery", 1), ("Bedroom", 4), ("Bathroom", 5),
+  ] {
+    throttle(tab, room, 8 - notch)
+    settle(tab)
+  }
+
+  click_times(tab, "Cooler water", 4)
+  expect text(tab, ".water") == "38°"
+  tab.click("Hand over")
+  expect text(tab, ".outcome h2") == "Balanced" and text(tab, ".timing").starts_with("★ You")
+  expect tab.count(css(".held-back")) == 0
+  expect text(tab, ".entry dt, .entry .bar")
+    .ends_with("Your valves | 38° | An expert's valves | 39°")
+}
+
+test "a rushed bakery earns the tick, and leads on to the first call-out with no question" {
+  set_time_limit(2m)
+  tab = open_tab("/")
+  visit_house(tab, 3)
+  steps.balance_the_bakery(tab)
+  throttle(tab, "Living room", 1)
+  throttle(tab, "Nursery", 4)
+  click_times(tab, "Cooler water", 4)
+  tab.click("Hand over")
+  expect text(tab, ".outcome h2, .timing") == "Balanced | You made 8 adjustments too early."
+  tab.click("Next house")
+  expect text(tab, ".job-card h2") == "Call-out 1" and not tab.is_visible("Discard")
+  expect text(tab, "[role=tab]") == "Wren Cottage | 14 Alder Road | The Old Bakery ✓ | Call-out"
+}
+
+test "time that passes in one tab closes another's debrief" {
+  (first, second) = (open_tab("/"), open_tab("/"))
+  first.click("Hand over")
+  expect first.is_visible("Back to the valves")
+  second.click("15 min")
+  wait(1s)
+  expect not first.is_visible("Back to the valves")
+  for tab in [first, second] { expect text(tab, ".elapsed") == "0 h 15 min" }
+}
+
+// This is just what an earlier build wrote.
+const earlier_progress = `{"address":"townhouse","call_out_number":1,"records":[`
+  + `["semi",{"moves":[],"award":"flawless"}],`
+  + `["townhouse",{"moves":[{"turn":[0,4]}],"award":"balanced"}]],"revision":7}`
+
+const earlier_waited =
+  `{"stamp":{"revision":7,"address":"townhouse","call_out_number":1},"waits":[{"wait":12}]}`
+
+test "an earlier build's work and awards open as they were, with the time that belongs to them" {
+  (revision, elapsed) = each(("7", "1 h 00 min"), ("6", "0 h 00 min"))
+  tab = open_tab("/")
+  tab.store(:local, "progress", earlier_progress)
+  tab.store(:local, "waited", earlier_waited.replace("7", revision))
+  tab.reload()
+  expect text(tab, "[role=tab]") == "Wren Cottage | 14 Alder Road ★ | The Old Bakery ✓ | Call-out"
+  expect text(tab, "[role=tab][aria-selected=true]") == "The Old Bakery ✓"
+  expect text(tab, ".elapsed, .settling, [aria-label=Kitchen] .notch")
+    == "{elapsed} | Not settled | Valve 4"
+}
+
+test "work and time are saved in the words that an earlier build reads" {
+  tab = open_tab("/")
+  tab.store(:local, "progress", earlier_progress.replace("7", "5"))
+  tab.reload()
+  for number in [1, 3] { visit_house(tab, number) }
+  tab.click("1 hour")
+  wait(1s)
+  expect tab.stored(:local, "progress") == earlier_progress
+  expect tab.stored(:local, "waited") == earlier_waited
+}
+
+test "with the storage full, the page says so, and keeps the work and its time through a visit" {
+  tab = open_tab("/")
+  tab.set_storage_full(true)
+  throttle(tab, "Kitchen", 1)
+  tab.click("15 min")
+  wait(1s)
+  expect tab.is_visible("Your changes couldn't be saved on this device.")
+  for number in [2, 1] { visit_house(tab, number) }
+  expect text(tab, ".elapsed, [aria-label=Kitchen] .notch") == "0 h 15 min | Valve 7"
+}

@@ -149,6 +149,17 @@ test "a bad link opens the cottage and says so, until he chooses another house" 
   expect not tab.is_visible(no_such_call_out)
 }
 
+test "a link is read as addresses usually are, so of two numbers the first counts" {
+  (query, house, is_bad) = each(
+    ("call-out=%337", "Call-out 37", false),
+    ("call-out=12&call-out=37", "Call-out 12", false),
+    ("call-out=abc&call-out=37", "Wren Cottage", true),
+  )
+  tab = open_tab("/?{query}")
+  expect tab.is_visible(no_such_call_out) == is_bad
+  expect (if is_bad { selected(tab) } else { heading(tab) }) == house
+}
+
 test "a bad link opens the work that he had, and its words go at a reload or a new house" {
   (tab, other) = (open_tab("/?call-out=37"), open_tab("/"))
   throttle(tab, "Kitchen", 2)

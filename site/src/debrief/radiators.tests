@@ -126,3 +126,16 @@ test "a new radiator that's too small doesn't get a starved room blamed on the w
     expect text(tab, ".outcome h2 + p").starts_with("3 rooms will settle needlessly cold.")
   }
 }
+
+test "a radiator that's fitted behind a closed valve unsettles nothing, and is still needless" {
+  tab = open_tab("/")
+  steps.visit_house(tab, 2)
+  steps.fit(tab, "Study", "3000 W")
+  expect text(tab, ".settling") == "Settled"
+  steps.throttle(tab, "Kitchen", 1)
+  tab.click("Hand over")
+  expect steps.cells(tab, ".timeline", 3) == "House had settled | House had settled"
+  expect room_row(tab, 5) == "8.5° | Left shut off"
+  expect text(tab, ".outcome .wrong-radiator")
+    == "The study's radiator was big enough. Balancing would have done."
+}
