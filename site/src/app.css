@@ -4,7 +4,7 @@ h1 { display: flex; align-items: center; gap: 0.5rem; margin: 0; font-size: 1.35
 h1 :global(svg) { color: var(--primary) }
 .medal { color: #2f9e62; font-weight: 700 }
 .star { color: #d99a00 }
-.bad-link { margin: 0.5rem 0 0.25rem }
+.link-failure { margin: 0.5rem 0 0.25rem }
 
 .workbench { display: grid; grid-template-columns: minmax(0, 1fr) 19.5rem; align-items: start; gap: 1rem 1.5rem; margin: 0; padding: 0.25rem 0 0 }
 aside { display: grid; gap: 1rem }

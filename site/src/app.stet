@@ -45,7 +45,7 @@ view Page() {
     </header>
     <main>
       if session.link_failure is some(failure) {
-        <p class="alert warning bad-link" role="alert">{explain(failure)}</p>
+        <p class="alert warning link-failure" role="alert">{explain(failure)}</p>
       }
       <tabs.Panel id="houses" class="workbench">
         <div class="site">
@@ -71,8 +71,8 @@ fn explain(failure: LinkFailure) -> Text {
 view Medal(award: Award) {
   match award {
     :unearned => {}
-    :balanced => <span class="medal" role="img" aria-label="Balanced">"✓"</span>
-    :flawless => <span class="medal star" role="img" aria-label="Balanced with patience">"★"</span>
+    :tick => <span class="medal" role="img" aria-label="Balanced">"✓"</span>
+    :one_star => <span class="medal star" role="img" aria-label="Balanced with patience">"★"</span>
     :two_stars => <span
       class="medal star"
       role="img"

@@ -191,7 +191,7 @@ test "the largest house and its debrief fit a phone" {
 
 test "all four tabs and their awards are in view on a phone" {
   set_time_limit(2m)
-  awards = each([Award.flawless, :flawless, :two_stars, :two_stars], [Award.balanced; 4])
+  awards = each([Award.one_star, :one_star, :two_stars, :two_stars], [Award.tick; 4])
   var saved = Progress {}
   for index, place in Address.all { saved.records[place] = Record { award: awards[index] } }
 

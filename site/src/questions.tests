@@ -109,7 +109,7 @@ test "after any yes the house is there to come back to, less just what he was wa
   as_found = text(open_tab("/?call-out={number}", browser: "new"), ".workbench")
   var saved = Progress { address: :call_out, call_out_number: number }
   saved.note(:turn(0, 3))
-  saved.earn(:flawless)
+  saved.earn(:one_star)
   tab = open_blank_tab()
   tab.store(:local, "progress", json.encode(saved))
   tab.visit("/")

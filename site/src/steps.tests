@@ -90,7 +90,7 @@ pub fn set_the_bakery_patiently(tab: BrowserTab, loft: Int, water: Int) {
 }
 
 pub fn refit_the_bakery_patiently(tab: BrowserTab, fittings: [(Int, Int)], loft: Int, water: Int) {
-  set_patiently(tab, :townhouse, fittings, [4, 5, 7, 3, 4, 4, 3, loft], water)
+  set_patiently(tab, :bakery, fittings, [4, 5, 7, 3, 4, 4, 3, loft], water)
 }
 
 // Each fitting is a room and its new radiator's watts. The water is set last, with no wait after

@@ -57,7 +57,7 @@ view Timing(work: Job) {
     <p class="timing">
       "★★ You let every change settle before the next, and chose the new radiator well."
     </p>
-  } else if award == :flawless {
+  } else if award == :one_star {
     <p class="timing">"★ You let every change settle before the next."</p>
   } else if work.early_count() > 0 {
     <p class="timing">"You made {work.early_count().with_noun("adjustment")} too early."</p>

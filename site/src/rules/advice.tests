@@ -43,7 +43,7 @@ fn follow_to_the_end(edit work: Job) {
 fn expect_good_advice(sample: AnyHouse) {
   var work = Job(sample.visit())
   follow_to_the_end(edit work)
-  expect progress.award_for(work) == :flawless
+  expect progress.award_for(work) == :one_star
 }
 
 // Each room gets one of the sizes that it's offered.
@@ -58,7 +58,7 @@ fn expect_good_advice_after_fitting(sample: AnyHouse, sizes: [AnySize]) {
 
   var work = Job(visit)
   follow_to_the_end(edit work)
-  expect progress.award_for(work) == if has_upsized { :two_stars } else { :flawless }
+  expect progress.award_for(work) == if has_upsized { :two_stars } else { :one_star }
 }
 
 test "following the advice earns a star, from any settings in any house" (sample: AnyHouse) {
@@ -97,7 +97,7 @@ test "a cold room isn't throttled, even when it takes the most water for its nee
 
 test "a loft that's held back is opened before the water is touched, and that leads to a star" {
   sample = AnyHouse {
-    address: :townhouse,
+    address: :bakery,
     number: 1,
     notches: [4, 5, 7, 3, 4, 4, 3, each(1, 2), 0],
     water: each(34, 40, 44),

@@ -26,7 +26,7 @@ test "a fitting is saved, and a size or a room that isn't on offer is ignored" {
     (8, 3500, 1700),
   )
   saved = json.encode<List<Move>>([:fit(room, watts)])
-  work = replay(visits.townhouse(), json.decode<List<Move>>(saved))
+  work = replay(visits.bakery(), json.decode<List<Move>>(saved))
   expect work.visit.home.rooms[7].catalog_watts == fitted
   expect work.adjustments.is_empty() == (fitted == 1700)
 }

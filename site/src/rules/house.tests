@@ -177,7 +177,7 @@ test "a cold loft is held back if it's open, and reads over half a degree under 
     (2, 34, 135, 141, true),
     (2, 60, 203, 217, false),
   )
-  home = visits.townhouse().home
+  home = visits.bakery().home
   settings = Settings { notches: [4, 5, 7, 3, 4, 4, 3, notch], water }
   expect room.tenths(home.settled_air(7, home.flow(settings.notches), water)) == own
   expect room.tenths(home.fair_air(7, water)) == fair

@@ -193,7 +193,7 @@ test "however little a valve changed, going straight on to another is too early"
 }
 
 test "fitting moves no reading, flow or goal, and two fittings with no wait are one adjustment" {
-  var job = after(visits.townhouse(), [:clip(7, :outlet), :wait(2)])
+  var job = after(visits.bakery(), [:clip(7, :outlet), :wait(2)])
   before = copy job
   job.fit_radiator(7, 3000)
   job.fit_radiator(7, 3500)
@@ -208,7 +208,7 @@ test "fitting moves no reading, flow or goal, and two fittings with no wait are 
 }
 
 test "a fitting is marked, and ended by a wait or a hand-over, as a turn of a valve is" {
-  var job = after(visits.townhouse(), [:turn(0, 4)])
+  var job = after(visits.bakery(), [:turn(0, 4)])
   job.fit_radiator(7, 3500)
   if each(true, false) { job.wait_a_step() } else { job.hand_over() }
   job.fit_radiator(7, 1700)
@@ -218,7 +218,7 @@ test "a fitting is marked, and ended by a wait or a hand-over, as a turn of a va
 
 test "the expert's water follows the radiators, and the goal doesn't" {
   (watts, water) = each((1700, 39), (2500, 41), (3000, 40), (3500, 39))
-  var job = Job(visits.townhouse())
+  var job = Job(visits.bakery())
   job.fit_radiator(7, watts)
   expect (job.visit.best.water, job.visit.goal()) == (water, 40)
 }

@@ -9,14 +9,25 @@ import ./visits { Visit }
 
 pub table Address | title: Str {
   cottage         | "Wren Cottage"
-  semi            | "14 Alder Road"
-  townhouse       | "The Old Bakery"
+  alder_road      | "14 Alder Road"
+  bakery          | "The Old Bakery"
   call_out        | "Call-out"
 }
 
-// From the lowest up. A flawless job is a balanced one with no adjustment made too early, no room
-// held back and no wrong radiator. For two stars, it has also replaced an undersized radiator.
-pub type Award = unearned | balanced | flawless | two_stars
+// Saved work has older names for two of the houses, and for two of the awards below.
+pub Address is Json {
+  alder_road as "semi"
+  bakery as "townhouse"
+}
+
+// From the lowest up. A balanced job earns the tick, or one star if it has no adjustment made too
+// early, no room held back and no wrong radiator. For two, it has also replaced an undersized one.
+pub type Award = unearned | tick | one_star | two_stars
+
+pub Award is Json {
+  tick as "balanced"
+  one_star as "flawless"
+}
 
 pub data Record { moves: List<Move> = [], award: Award = :unearned }
 
@@ -111,7 +122,7 @@ pub fn Progress.loses_nothing_by_opening(self, number: call_out.Number) -> Bool 
 pub fn Progress.earn(edit self, award: Award) {
   spec earned = old @record_at(@address).award
   spec is_worse =
-    earned == :two_stars or award == :unearned or (earned, award) == (:flawless, :balanced)
+    earned == :two_stars or award == :unearned or (earned, award) == (:one_star, :tick)
   claim @record_at(@address).award == if is_worse { earned } else { award }
   claim @differs_only_at(old self, old @address)
 
@@ -129,17 +140,17 @@ pub fn award_for(work: Job) -> Award {
   }
 
   claim (result == :two_stars) == (earns_a_star and has_upsized)
-  claim (result == :flawless) == (earns_a_star and not has_upsized)
+  claim (result == :one_star) == (earns_a_star and not has_upsized)
   claim (result == :unearned) == not is_balanced
 
   if work.verdict().outcome != :balanced { return :unearned }
-  if work.early_count() > 0 or not work.held_back_rooms().is_empty() { return :balanced }
-  if not sizing.wrong_radiators(work.visit).is_empty() { return :balanced }
+  if work.early_count() > 0 or not work.held_back_rooms().is_empty() { return :tick }
+  if not sizing.wrong_radiators(work.visit).is_empty() { return :tick }
   for room in 0..work.visit.home.rooms.size {
     if sizing.has_replaced_undersized(work.visit, room) { return :two_stars }
   }
 
-  :flawless
+  :one_star
 }
 
 fn Progress.here(edit self) -> edit Record { @records.get_or_insert(@address, Record {}) }
@@ -147,8 +158,8 @@ fn Progress.here(edit self) -> edit Record { @records.get_or_insert(@address, Re
 fn Progress.visit(self) -> Visit {
   match @address {
     :cottage => visits.cottage()
-    :semi => visits.semi()
-    :townhouse => visits.townhouse()
+    :alder_road => visits.alder_road()
+    :bakery => visits.bakery()
     :call_out => call_out.visit(@call_out_number)
   }
 }

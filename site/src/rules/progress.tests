@@ -16,12 +16,12 @@ fn patient_job(take visit: Visit, fittings: [(Int, Int)], settings: Settings) ->
 
 fn bakery_job(fittings: [(Int, Int)], loft: Int, water: Int) -> Job {
   settings = Settings { notches: [4, 5, 7, 3, 4, 4, 3, loft], water }
-  patient_job(visits.townhouse(), fittings, settings)
+  patient_job(visits.bakery(), fittings, settings)
 }
 
 test "the loft's radiator decides the bakery's award" {
   (watts, notch, water, award) = each(
-    (1700, 4, 40, Award.flawless),
+    (1700, 4, 40, Award.one_star),
     (2500, 5, 40, :unearned),
     (2500, 5, 43, :unearned),
     (3000, 4, 40, :unearned),
@@ -29,26 +29,26 @@ test "the loft's radiator decides the bakery's award" {
     (3500, 4, 40, :two_stars),
     (3500, 4, 41, :unearned),
     (4000, 4, 40, :two_stars),
-    (4500, 4, 40, :balanced),
+    (4500, 4, 40, :tick),
   )
   expect award_for(bakery_job([(7, watts)], notch, water)) == award
 }
 
 test "a needless radiator costs the stars, but only while it's on the wall" {
-  expect award_for(bakery_job([(7, 3500), (5, 2500)], 4, 40)) == :balanced
+  expect award_for(bakery_job([(7, 3500), (5, 2500)], 4, 40)) == :tick
   expect award_for(bakery_job([(7, 8000), (5, 2500), (7, 3500), (5, 1900)], 4, 40)) == :two_stars
 
   settings = Settings { notches: [4, 3, 2, 5], water: 41 }
-  expect award_for(patient_job(visits.cottage(), [(3, 4000)], settings)) == :balanced
+  expect award_for(patient_job(visits.cottage(), [(3, 4000)], settings)) == :tick
   work = patient_job(visits.cottage(), [(3, 4000), (3, 3500)], settings)
-  expect award_for(work) == :flawless
+  expect award_for(work) == :one_star
   expect room.tenths(work.visit.home.settled_air(3, work.flow(), 41)) == 195
 }
 
 test "a mark costs both stars" {
   var work = bakery_job([(7, 3500)], 4, 41)
   work.set_water(40)
-  expect award_for(work) == :balanced
+  expect award_for(work) == :tick
 }
 
 // The bakery is the only set house that has one, and it's tested above.

@@ -3,14 +3,14 @@ import ./house { House }
 import ./valve { Notch }
 
 fn bakery_with(fittings: [(Int, Int)]) -> Visit {
-  var visit = visits.townhouse()
+  var visit = visits.bakery()
   for (room, watts) in fittings { visit.fit(room, watts) }
 
   visit
 }
 
 test "the right size is 3000 W for the loft, and 4500 W for the living room of call-out 37" {
-  expect right_size(visits.townhouse(), 7) == 3000
+  expect right_size(visits.bakery(), 7) == 3000
   visit = call_out.visit(37)
   living = visit.home.rooms.find_where(it => it.name == "Living room") else panic("there is one")
   expect right_size(visit, living) == 4500

@@ -10,7 +10,7 @@ test "turning up the heat pump warms the bedroom, but isn't a success" {
 }
 
 test "every house can be balanced, with one degree to spare" {
-  visit = each(visits.cottage(), visits.semi(), visits.townhouse())
+  visit = each(visits.cottage(), visits.alder_road(), visits.bakery())
   outcomes = [-1, 0, 1, 2].map(
     extra => judge(visit, Settings { ..visit.best, water: visit.best.water + extra }).outcome
   )
@@ -24,7 +24,7 @@ test "water that no balance could work with is blamed, and not the valves" {
 }
 
 test "the cold loft doesn't spoil a success, unless it's shut off" {
-  visit = visits.townhouse()
+  visit = visits.bakery()
   expect judge(visit, visit.best).findings[7] == :undersized
 
   var settings = copy visit.best

@@ -67,7 +67,7 @@ pub fn cottage() -> Visit {
   )
 }
 
-pub fn semi() -> Visit {
+pub fn alder_road() -> Visit {
   rooms: List<Room> = [
     Room { name: "Kitchen", kind: :kitchen, heat_loss: 560, catalog_watts: 2700 },
     Room { name: "Dining room", kind: :dining, heat_loss: 620, catalog_watts: 3200 },
@@ -84,7 +84,7 @@ pub fn semi() -> Visit {
   )
 }
 
-pub fn townhouse() -> Visit {
+pub fn bakery() -> Visit {
   rooms: List<Room> = [
     Room { name: "Kitchen", kind: :kitchen, heat_loss: 540, catalog_watts: 2500 },
     Room { name: "Dining room", kind: :dining, heat_loss: 600, catalog_watts: 2900 },

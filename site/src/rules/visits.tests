@@ -1,5 +1,5 @@
 test "each house starts with a cold room, and balancing saves at least 8° over turning it up" {
-  visit = each(cottage(), semi(), townhouse())
+  visit = each(cottage(), alder_road(), bakery())
   found = visit.home.flow(visit.as_found.notches)
   expect not visit.home.is_warm(found, visit.as_found.water)
   expect not visit.home.is_warm(found, visit.best.water + 7)
@@ -7,18 +7,18 @@ test "each house starts with a cold room, and balancing saves at least 8° over 
 }
 
 test "the best valves warm each house at any water that the trainee is blamed for" {
-  visit = each(cottage(), semi(), townhouse())
+  visit = each(cottage(), alder_road(), bakery())
   flow = visit.home.flow(visit.best.notches)
   for water in visit.best.water..=house.hottest_water { expect visit.home.is_warm(flow, water) }
 }
 
 test "only the bakery's loft has an undersized radiator" {
-  rooms = [cottage(), semi(), townhouse()].flat_map(visit => visit.home.rooms)
+  rooms = [cottage(), alder_road(), bakery()].flat_map(visit => visit.home.rooms)
   expect rooms.filter(it => it.is_undersized()).map(it => it.name) == ["Loft"]
 }
 
 test "the loft stays cold even with all of the water, and the goal doesn't rely on starving it" {
-  visit = townhouse()
+  visit = bakery()
   loft = visit.home.rooms[7]
   with_all = visit.home.settled_air(7, visit.home.flow([0, 0, 0, 0, 0, 0, 0, 8]), 45)
   with_best = visit.home.settled_air(7, visit.home.flow(visit.best.notches), 45)

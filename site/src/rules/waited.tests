@@ -1,5 +1,5 @@
 test "time that's saved apart from the work gives the same job as time that's in it" {
-  var whole = Progress { address: :semi, revision: 3 }
+  var whole = Progress { address: :alder_road, revision: 3 }
   whole.note(:turn(0, 2))
   whole.note(:wait(each(1, 499)))
   work = copy whole
