@@ -53,7 +53,7 @@ test "a yes discards nothing but time that another tab has added since the quest
 fn hand_over_a_balanced_call_out(tab: BrowserTab) {
   visit = call_out.visit(1)
   visit_house(tab, 4)
-  for index, room in visit.home.rooms { throttle(tab, room.name, 8 - visit.best.notches[index]) }
+  for index, room in visit.home.rooms { throttle(tab, room.name, 8 - visit.expert.notches[index]) }
   click_times(tab, "Cooler water", 3)
   tab.click("Hand over")
 }

@@ -64,9 +64,9 @@ test "a yes that comes just after another tab's change discards nothing, and the
 
 test "the debrief's question outlasts another tab's wait, but not its hand-over" {
   set_time_limit(2m)
-  best = call_out.visit(1).best
+  expert = call_out.visit(1).expert
   asking = open_tab("/")
-  steps.set_patiently(asking, :call_out, [], best.notches.map(it => Int(it)), best.water)
+  steps.set_patiently(asking, :call_out, [], expert.notches.map(it => Int(it)), expert.water)
   other = open_tab("/")
   asking.click("Hand over")
   asking.click("Next house")

@@ -40,7 +40,7 @@ pub view LowestWater(work: Job) {
         is_own={true}
         holds_back={not work.held_back_rooms().is_empty()}
       />
-      <Bar label="An expert's valves" home={home} notches={work.visit.best.notches}/>
+      <Bar label="An expert's valves" home={home} notches={work.visit.expert.notches}/>
     </dl>
   </section>
 }

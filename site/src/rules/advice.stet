@@ -14,7 +14,7 @@ pub type Advice =
   | heat_water
   | hand_over
 
-// Every turn of a valve that this suggests is toward the best settings, so it can't go in circles.
+// Every turn of a valve that this suggests is toward the expert's, so it can't go in circles.
 pub fn next_step(work: Job) -> Advice {
   spec found = verdict.judge(work.visit, work.settings)
   spec is_fair = work.visit.home.holds_none_back(work.settings)
@@ -63,11 +63,11 @@ fn valve_tip(work: Job, findings: [Finding], held_back: [Int]) -> Advice {
   // One notch down from wide open does almost nothing, so this goes most of the way.
   greedy = greediest(work, findings, could_spare)
     else panic("a starved room's water must be going somewhere")
-  :throttle(greedy, work.visit.best.notches[greedy] + spare_notches(work, greedy) / 3)
+  :throttle(greedy, work.visit.expert.notches[greedy] + spare_notches(work, greedy) / 3)
 }
 
 fn spare_notches(work: Job, room: Int) -> Int {
-  work.settings.notches[room] - work.visit.best.notches[room]
+  work.settings.notches[room] - work.visit.expert.notches[room]
 }
 
 // The one that takes the most for its needs. A room that the cool water leaves cold comes last.

@@ -25,7 +25,7 @@ fn expect_can_spare_water(work: Job, room: Int) {
   expect findings[room] == :water_too_cool
   for index, finding in findings {
     if finding.is_fault() or held_back.has(index) { continue }
-    expect work.settings.notches[index] <= work.visit.best.notches[index]
+    expect work.settings.notches[index] <= work.visit.expert.notches[index]
   }
 }
 

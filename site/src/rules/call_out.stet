@@ -1,6 +1,6 @@
 // Makes up a house from a number. The same number always gives the same house.
 import random
-import ./best { best_settings }
+import ./expert
 import ./house { House, Settings }
 import ./room { Kind, Room, design_water }
 import ./valve { Notch }
@@ -31,16 +31,16 @@ pub fn visit(number: Number) -> Visit {
 }
 
 fn worth_a_visit(take home: House) -> Visit? {
-  best = try best_settings(home)
-  if best.water >= design_water { return none }
+  expert_settings = try expert.settings_for(home)
+  if expert_settings.water >= design_water { return none }
 
   notches = List.filled(home.rooms.size, Notch(valve.wide_open))
-  as_found = Settings { notches, water: best.water + 3 }
-  if (try home.lowest_water(notches)) < best.water + least_saving { return none }
+  as_found = Settings { notches, water: expert_settings.water + 3 }
+  if (try home.lowest_water(notches)) < expert_settings.water + least_saving { return none }
 
   name = home.rooms[try most_starved(home, as_found)].name.lower_ascii()
   complaint = "We have to wear coats in the {name}. Is the heat pump broken?"
-  Visit.with_best(complaint, home, as_found, best)
+  Visit.with_expert(complaint, home, as_found, expert_settings)
 }
 
 // Of the rooms that balancing could warm, the one that's farthest below its target.

@@ -8,9 +8,9 @@ test "a call-out starts cold, and can be put right at any water that the trainee
   made = visit(number)
   expect judge(made, made.as_found).findings.has(:starved)
   expect made.goal() <= design_water
-  expect judge(made, made.best).outcome == :balanced
-  flow = made.home.flow(made.best.notches)
-  for water in made.best.water..=house.hottest_water { expect made.home.is_warm(flow, water) }
+  expect judge(made, made.expert).outcome == :balanced
+  flow = made.home.flow(made.expert.notches)
+  for water in made.expert.water..=house.hottest_water { expect made.home.is_warm(flow, water) }
 }
 
 test "the customer complains of a nursery at 16.8°, and not of a living room at 20.8°" {

@@ -1,4 +1,4 @@
-import ./best { best_settings }
+import ./expert
 import ./samples { AnyHouse, flat, flat_with_small_radiator }
 import ./visits
 
@@ -34,7 +34,7 @@ test "an undersized radiator doesn't raise the lowest water" {
   expect not home.rooms[1].is_warm_at(home.settled_air(1, flow, lowest))
 }
 
-test "no fair setting of the valves beats the best that the search finds" {
+test "no fair setting of the valves beats the expert's" {
   home = each(flat, flat_with_small_radiator)
   var lowest: Int = hottest_water
   for code in 0..9 * 9 * 9 {
@@ -43,28 +43,28 @@ test "no fair setting of the valves beats the best that the search finds" {
     while lowest > coolest_water and home.is_warm(flow, lowest - 1) { lowest -= 1 }
   }
 
-  expect best_settings(home)?.water == lowest
+  expect expert.settings_for(home)?.water == lowest
 }
 
-test "no setting of the cottage's valves beats the best that the search finds" {
+test "no setting of the cottage's valves beats the expert's" {
   visit = visits.cottage()
   for code in 0..9 * 9 * 9 * 9 {
     flow = visit.home.flow([code % 9, code / 9 % 9, code / 81 % 9, code / 729])
-    expect not visit.home.is_warm(flow, visit.best.water - 1)
+    expect not visit.home.is_warm(flow, visit.expert.water - 1)
   }
 }
 
-test "in any house, opening any of the best valves a notch allows no cooler water fairly" (
+test "in any house, opening any of the expert's valves a notch allows no cooler water fairly" (
   sample: AnyHouse,
 ) {
   set_time_limit(3m)
   visit = sample.visit()
-  (home, best) = (visit.home, visit.best)
+  home = visit.home
   for opened in 0..(1 << home.rooms.size) {
     flow = home.flow(
       List.filled_by(
         home.rooms.size,
-        index => Notch(min(best.notches[index] + ((opened >> index) & 1), 8)),
+        index => Notch(min(visit.expert.notches[index] + ((opened >> index) & 1), 8)),
       )
     )
     var is_fair = true
@@ -74,7 +74,7 @@ test "in any house, opening any of the best valves a notch allows no cooler wate
       }
     }
 
-    expect not (is_fair and home.is_warm(flow, best.water - 1))
+    expect not (is_fair and home.is_warm(flow, visit.expert.water - 1))
   }
 }
 
@@ -108,7 +108,7 @@ test "in any house, every open circuit uses up just the pressure that the pump g
 ) {
   set_time_limit(2m)
   visit = sample.visit()
-  for notches in [visit.as_found.notches, visit.best.notches] {
+  for notches in [visit.as_found.notches, visit.expert.notches] {
     rates = radiator_rates(visit.home, notches)
     pump_bar = 0.4 - (F64(rates.sum()) / 1_500_000.0).powi(2)
     for index, notch in notches {
@@ -153,7 +153,7 @@ test "in any house, a radiator is undersized just when no flow at 45° brings it
 ) {
   set_time_limit(2m)
   visit = sample.visit()
-  flow = visit.home.flow(visit.best.notches)
+  flow = visit.home.flow(visit.expert.notches)
   for index, heated in visit.home.rooms {
     in_a_torrent = heated.settled_air(1_000_000_000, 45.0)
     expect heated.is_undersized() == (in_a_torrent < F64(heated.target()))

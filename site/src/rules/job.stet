@@ -1,5 +1,5 @@
 // A visit in progress: the settings, the pretend time, and all that has happened so far.
-import ./best
+import ./expert
 import ./house { House, Settings, Water }
 import ./logbook { Adjustment, Control }
 import ./network { Flow }
@@ -33,7 +33,7 @@ pub type Job {
   claim every pub method except [turn_valve, set_water] { identical(@settings, old @settings) }
   // The goal never moves, and nor does the record of how the house was found.
   claim every method {
-    identical(@visit, Visit { ..old @visit, home: @visit.home, best: @visit.best })
+    identical(@visit, Visit { ..old @visit, home: @visit.home, expert: @visit.expert })
   }
   // Waiting, clipping and handing over leave the adjustments and their marks alone.
   claim every pub method except [turn_valve, set_water, fit_radiator] {
@@ -155,7 +155,7 @@ pub fn Job.fit_radiator(edit self, room: Int, watts: Int) {
   // No other radiator changes, and nor does a pipe or a thermometer.
   claim @visit.home == old @visit.home.with_radiator(room, watts)
   claim identical(@kit, old @kit)
-  claim if watts != was { best.best_settings(@visit.home) == @visit.best }
+  claim if watts != was { expert.settings_for(@visit.home) == @visit.expert }
   claim logs_click(old self, @adjustments, :radiator(room), was, watts)
 
   from = @visit.home.rooms[room].catalog_watts

@@ -220,7 +220,7 @@ test "the expert's water follows the radiators, and the goal doesn't" {
   (watts, water) = each((1700, 39), (2500, 41), (3000, 40), (3500, 39))
   var job = Job(visits.bakery())
   job.fit_radiator(7, watts)
-  expect (job.visit.best.water, job.visit.goal()) == (water, 40)
+  expect (job.visit.expert.water, job.visit.goal()) == (water, 40)
 }
 
 test "the biggest radiators come to rest in the smallest rooms, after the biggest changes" (

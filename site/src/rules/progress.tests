@@ -1,6 +1,6 @@
 import ./house { Settings }
 import ./room
-import ./best
+import ./expert
 
 // Makes each change in a settled house, so that none is marked.
 fn patient_job(take visit: Visit, fittings: [(Int, Int)], settings: Settings) -> Job {
@@ -62,8 +62,8 @@ test "two stars can be earned in every call-out that has an undersized radiator"
     expect visit.home.rooms.count(it => it.is_undersized()) <= 1
     small = visit.home.rooms.find_where(it => it.is_undersized()) else continue
     right = sizing.right_size(visit, small)
-    expert =
-      best.best_settings(visit.home.with_radiator(small, right)) else panic("it can be warmed")
-    expect award_for(patient_job(visit, [(small, right)], expert)) == :two_stars
+    settings =
+      expert.settings_for(visit.home.with_radiator(small, right)) else panic("it can be warmed")
+    expect award_for(patient_job(visit, [(small, right)], settings)) == :two_stars
   }
 }

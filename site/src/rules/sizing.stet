@@ -1,5 +1,5 @@
 // Judges the radiators that the trainee has fitted. That doesn't depend on his valves or water.
-import ./best { best_settings }
+import ./expert
 import ./catalog
 import ./visits { Visit }
 
@@ -24,15 +24,15 @@ pub spec fn replaced_undersized(visit: Visit, room: Int) -> Bool {
 pub spec fn misses_goal(visit: Visit, room: Int) -> Bool {
   require 0 <= room < visit.home.rooms.size
 
-  replaced_undersized(visit, room) and visit.best.water > visit.original_best_water + 1
+  replaced_undersized(visit, room) and visit.expert.water > visit.original_expert_water + 1
 }
 
 spec fn would_do(visit: Visit, room: Int, watts: Int) -> Bool {
   require 0 <= room < visit.home.rooms.size
 
   catalog.is_new_size(visit.original.rooms[room], watts)
-    and best_settings(visit.original.with_radiator(room, watts)) is some(best)
-    and best.water <= visit.original_best_water + 1
+    and expert.settings_for(visit.original.with_radiator(room, watts)) is some(settings)
+    and settings.water <= visit.original_expert_water + 1
 }
 
 spec fn is_mistake(visit: Visit, room: Int, mistake: Mistake) -> Bool {
@@ -61,8 +61,8 @@ pub fn right_size(visit: Visit, room: Int) -> Int {
   claim every watts: Int { watts >= result or not would_do(visit, room, watts) }
 
   for watts in catalog.new_sizes(visit.original.rooms[room]) {
-    best = best_settings(visit.original.with_radiator(room, watts)) else continue
-    if best.water <= visit.goal() { return watts }
+    settings = expert.settings_for(visit.original.with_radiator(room, watts)) else continue
+    if settings.water <= visit.goal() { return watts }
   }
 
   panic("every undersized radiator's room has a right size")
@@ -73,7 +73,7 @@ pub fn has_replaced_undersized(visit: Visit, room: Int) -> Bool {
 }
 
 pub fn is_too_small(visit: Visit, room: Int) -> Bool {
-  has_replaced_undersized(visit, room) and visit.best.water > visit.goal()
+  has_replaced_undersized(visit, room) and visit.expert.water > visit.goal()
 }
 
 // They're in the order of the rooms, as the debrief's table is.
@@ -107,7 +107,7 @@ pub proof fn doing_as_told_is_never_wrong(visit: Visit, room: Int) {
   claim if visit.original.rooms[room].is_undersized()
       and right_size(visit, room) returns watts
       and visit.home == visit.original.with_radiator(room, watts)
-      and best_settings(visit.home) == visit.best {
+      and expert.settings_for(visit.home) == visit.expert {
     has_none_wrong(visit)
   }
 }

@@ -23,7 +23,7 @@ pub data Verdict { outcome: Outcome, findings: List<Finding> }
 pub fn judge(visit: Visit, settings: Settings) -> Verdict {
   spec home = visit.home
   spec solved = home.flow(settings.notches)
-  spec enough_water = min(visit.best.water, visit.original_best_water + 1)
+  spec enough_water = min(visit.expert.water, visit.original_expert_water + 1)
   spec is_nobody_let_down = every index, room in home.rooms {
     settings.notches[index] != valve.closed
       and (room.most_watts() < room.heat_loss or home.reaches_target(index, solved, settings.water))
@@ -31,15 +31,15 @@ pub fn judge(visit: Visit, settings: Settings) -> Verdict {
 
   claim result.findings.size == home.rooms.size
 
-  // The job succeeds just when the water is within a degree of the best for the original radiators,
-  // no radiator is shut off, and every room settles at its target unless its radiator is
+  // The job succeeds just when the water is within a degree of the expert's for the original
+  // radiators, no radiator is shut off, and every room settles at its target unless its radiator is
   // undersized.
   claim (result.outcome == :balanced)
-    == (is_nobody_let_down and settings.water <= visit.original_best_water + 1)
+    == (is_nobody_let_down and settings.water <= visit.original_expert_water + 1)
 
   // However hot the water is, an undersized radiator's room doesn't make it a cold house.
   claim (result.outcome == :running_hot)
-    == (is_nobody_let_down and settings.water > visit.original_best_water + 1)
+    == (is_nobody_let_down and settings.water > visit.original_expert_water + 1)
   claim (result.outcome == :left_cold) == not is_nobody_let_down
 
   // What's said of each room is true of it. No two of these can hold at once.
@@ -134,7 +134,7 @@ fn finding_for(visit: Visit, settings: Settings, flow: Flow, index: Int) -> Find
   if sizing.is_too_small(visit, index) { return :new_too_small }
 
   // A new radiator that's too small lifts the expert's water above the goal.
-  enough_water = Water(min(visit.best.water, visit.goal()))
+  enough_water = Water(min(visit.expert.water, visit.goal()))
   if settings.water >= enough_water { return :starved }
   if visit.home.is_short(index, flow, enough_water) { return :starved_and_too_cool }
   :water_too_cool

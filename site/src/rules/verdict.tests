@@ -12,22 +12,22 @@ test "turning up the heat pump warms the bedroom, but isn't a success" {
 test "every house can be balanced, with one degree to spare" {
   visit = each(visits.cottage(), visits.alder_road(), visits.bakery())
   outcomes = [-1, 0, 1, 2].map(
-    extra => judge(visit, Settings { ..visit.best, water: visit.best.water + extra }).outcome
+    extra => judge(visit, Settings { ..visit.expert, water: visit.expert.water + extra }).outcome
   )
   expect outcomes == [:left_cold, :balanced, :balanced, :running_hot]
 }
 
 test "water that no balance could work with is blamed, and not the valves" {
   visit = visits.cottage()
-  expect judge(visit, Settings { ..visit.best, water: 32 }).findings
+  expect judge(visit, Settings { ..visit.expert, water: 32 }).findings
     .all(it => it == :water_too_cool)
 }
 
 test "the cold loft doesn't spoil a success, unless it's shut off" {
   visit = visits.bakery()
-  expect judge(visit, visit.best).findings[7] == :undersized
+  expect judge(visit, visit.expert).findings[7] == :undersized
 
-  var settings = copy visit.best
+  var settings = copy visit.expert
   settings.notches[7] = 0
   expect judge(visit, settings).findings[7] == :shut_off
   expect judge(visit, settings).outcome == :left_cold

@@ -1,10 +1,10 @@
 // The houses that the trainee is sent to.
-import ./best { best_settings }
+import ./expert
 import ./catalog
 import ./house { House, Settings, Water }
 import ./room { Room }
 
-// The trainee may be this many degrees above the best that's possible.
+// The trainee may be this many degrees above the expert's water.
 const leeway = 1
 
 pub data Visit {
@@ -12,24 +12,29 @@ pub data Visit {
   original: House,
   as_found: Settings,
   // The expert's water for the original radiators, which sets the goal.
-  original_best_water: Water,
+  original_expert_water: Water,
   // These two are for the radiators as they stand.
   home: House,
-  best: Settings,
+  expert: Settings,
 } where home.rooms.size == original.rooms.size
 
 pub fn Visit.new(complaint: Str, take home: House, take as_found: Settings) -> Visit {
-  best = best_settings(home) else panic("every house can be warmed")
-  Visit.with_best(complaint, home, as_found, best)
+  settings = expert.settings_for(home) else panic("every house can be warmed")
+  Visit.with_expert(complaint, home, as_found, settings)
 }
 
-// For a caller that has already found the house's best settings.
-pub fn Visit.with_best(complaint: Str, home: House, as_found: Settings, best: Settings) -> Visit {
-  Visit { complaint, original: home, as_found, original_best_water: best.water, home, best }
+// For a caller that has already found the expert's settings.
+pub fn Visit.with_expert(
+  complaint: Str,
+  home: House,
+  as_found: Settings,
+  expert: Settings,
+) -> Visit {
+  Visit { complaint, original: home, as_found, original_expert_water: expert.water, home, expert }
 }
 
 // The hottest water that counts as a success.
-pub fn Visit.goal(self) -> Int { @original_best_water + leeway }
+pub fn Visit.goal(self) -> Int { @original_expert_water + leeway }
 
 pub fn Visit.offers(self, room: Int, watts: Int) -> Bool {
   claim result
@@ -45,12 +50,13 @@ pub fn Visit.has_new_radiator(self, room: Int) -> Bool {
 
 pub fn Visit.fit(edit self, room: Int, watts: Int) {
   require @offers(room, watts)
-  claim identical(self, Visit { ..old self, home: @home, best: @best })
+  claim identical(self, Visit { ..old self, home: @home, expert: @expert })
   claim identical(@home, old @home.with_radiator(room, watts))
-  claim best_settings(@home) == @best
+  claim expert.settings_for(@home) == @expert
 
   @home = @home.with_radiator(room, watts)
-  @best = best_settings(@home) else panic("every house can be warmed, with any radiators on offer")
+  @expert =
+    expert.settings_for(@home) else panic("every house can be warmed, with any radiators on offer")
 }
 
 pub fn cottage() -> Visit {

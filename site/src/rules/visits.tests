@@ -2,14 +2,14 @@ test "each house starts with a cold room, and balancing saves at least 8° over 
   visit = each(cottage(), alder_road(), bakery())
   found = visit.home.flow(visit.as_found.notches)
   expect not visit.home.is_warm(found, visit.as_found.water)
-  expect not visit.home.is_warm(found, visit.best.water + 7)
+  expect not visit.home.is_warm(found, visit.expert.water + 7)
   expect visit.goal() <= 45
 }
 
-test "the best valves warm each house at any water that the trainee is blamed for" {
+test "the expert's valves warm each house at any water that the trainee is blamed for" {
   visit = each(cottage(), alder_road(), bakery())
-  flow = visit.home.flow(visit.best.notches)
-  for water in visit.best.water..=house.hottest_water { expect visit.home.is_warm(flow, water) }
+  flow = visit.home.flow(visit.expert.notches)
+  for water in visit.expert.water..=house.hottest_water { expect visit.home.is_warm(flow, water) }
 }
 
 test "only the bakery's loft has an undersized radiator" {
@@ -21,7 +21,7 @@ test "the loft stays cold even with all of the water, and the goal doesn't rely 
   visit = bakery()
   loft = visit.home.rooms[7]
   with_all = visit.home.settled_air(7, visit.home.flow([0, 0, 0, 0, 0, 0, 0, 8]), 45)
-  with_best = visit.home.settled_air(7, visit.home.flow(visit.best.notches), 45)
+  with_expert = visit.home.settled_air(7, visit.home.flow(visit.expert.notches), 45)
   expect not loft.is_warm_at(with_all)
-  expect with_all - with_best < 1.0
+  expect with_all - with_expert < 1.0
 }

@@ -1,4 +1,4 @@
-// Finds the best that anyone could do in a house, which sets the trainee's goal.
+// Finds the expert's valves and water for a house, which set the trainee's goal.
 import ./house { House, Settings, Water, coolest_water, hottest_water }
 import ./network { Flow }
 import ./valve { Notch }
@@ -9,17 +9,17 @@ import ./valve { Notch }
 // Every valve starts at its first notch, and is opened only when its room wants more. Opening the
 // others or cooling the water could only make that room colder, so no notch is ever opened in vain,
 // and a room that wants more while wide open shows that no setting works.
-pub fn best_settings(home: House) -> Settings? {
-  claim if result is some(best) { home.warms_all_it_can(home.flow(best.notches), best.water) }
+pub fn settings_for(home: House) -> Settings? {
+  claim if result is some(found) { home.warms_all_it_can(home.flow(found.notches), found.water) }
 
-  var best: Settings? = none
+  var coolest: Settings? = none
   var notches = List.filled(home.rooms.size, Notch(1))
   for water in reverse coolest_water..=hottest_water {
     notches = opened_until_warm(home, notches, water) else break
-    best = Settings { notches, water }
+    coolest = Settings { notches, water }
   }
 
-  best
+  coolest
 }
 
 fn opened_until_warm(home: House, take notches: List<Notch>, water: Water) -> List<Notch>? {
