@@ -54,7 +54,7 @@ view Page() {
         <aside><JobCard/><Logger/></aside>
       </tabs.Panel>
     </main>
-    if session.is_debriefing { <Debrief work={session.current}/> }
+    if session.is_debriefing { <Debrief job={session.current}/> }
     <dialog.ConfirmDialog/>
   </div>
 }

@@ -17,9 +17,9 @@ pub view Foreman(starts_on: Bool) {
   </section>
 }
 
-fn tip(work: Job) -> Text {
-  names = work.visit.home.rooms.map(room => room.name.lower_ascii())
-  match advice.next_step(work) {
+fn tip(job: Job) -> Text {
+  names = job.visit.home.rooms.map(room => room.name.lower_ascii())
+  match advice.next_step(job) {
     :measure(room) => "Measure first. Press the two dashed buttons in the {names[room]} to clip "
       + "a thermometer to each of its pipes."
     :wait => "Once you've set it, let time pass. The pipes answer in minutes, but rooms take hours."
@@ -30,7 +30,7 @@ fn tip(work: Job) -> Text {
         + "Try that valve at {notch}, and the water will go to the others."
     :cool_water => "No room is short of water. Turn the heat pump down, and see which cools first."
     :heat_water => "That water is too cool to warm the whole house. Turn it up a little."
-    :hand_over => if work.verdict().findings.find(:undersized) is some(room) {
+    :hand_over => if job.verdict().findings.find(:undersized) is some(room) {
       "That's balanced, so hand it over. The {names[room]} needs a bigger radiator."
     } else {
       "Warm rooms and cool water. Hand it over."

@@ -9,26 +9,26 @@ const steps_shown = 12 * 60 / step_minutes
 const width = 310
 
 pub view Logger() {
-  work = session.current
-  from_step = max(0, work.past.size - steps_shown)
-  time = plot.time_axis(from_step * step_minutes, work.minute())
+  job = session.current
+  from_step = max(0, job.past.size - steps_shown)
+  time = plot.time_axis(from_step * step_minutes, job.minute())
 
   <section class="room-log">
     <h2>"Rooms"</h2>
     <Chart
       label="How far each room has been from its target"
-      lines={plot.room_series(work, from_step)}
+      lines={plot.room_series(job, from_step)}
       time={time}
-      adjustments={work.adjustments}
+      adjustments={job.adjustments}
       width={width}
       is_relative={true}
     />
   </section>
   <section class="pipe-log">
     <h2>
-      "Pipes" <small class="muted">"{work.kit.clips.size} of {kit_size} thermometers in use"</small>
+      "Pipes" <small class="muted">"{job.kit.clips.size} of {kit_size} thermometers in use"</small>
     </h2>
-    if work.kit.clips.is_empty() {
+    if job.kit.clips.is_empty() {
       <p class="unclipped muted">
         "Clip a thermometer to each of a radiator's pipes. A small drop between them "
         "means a lot of water, and a large drop means little."
@@ -36,9 +36,9 @@ pub view Logger() {
     } else {
       <Chart
         label="What the thermometers have read"
-        lines={plot.pipe_series(work, from_step)}
+        lines={plot.pipe_series(job, from_step)}
         time={time}
-        adjustments={work.adjustments}
+        adjustments={job.adjustments}
         width={width}
         is_relative={false}
       />

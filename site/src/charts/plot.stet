@@ -12,22 +12,20 @@ pub data Series { label: Text, room: Int, is_dashed: Bool = false, points: List<
 pub data Axis { low: Int, high: Int, tick: Int }
 
 // How far each room has been above its target.
-pub fn room_series(work: Job, from_step: Int) -> List<Series> {
-  List.filled_by(work.visit.home.rooms.size, index => {
-    room = work.visit.home.rooms[index]
-    points =
-      trace_of(work, from_step, step => work.readings_at(step)[index].air - F64(room.target()))
+pub fn room_series(job: Job, from_step: Int) -> List<Series> {
+  List.filled_by(job.visit.home.rooms.size, index => {
+    room = job.visit.home.rooms[index]
+    points = trace_of(job, from_step, step => job.readings_at(step)[index].air - F64(room.target()))
     Series { label: room.name, room: index, points }
   })
 }
 
 // What each thermometer has read since it was clipped on.
-pub fn pipe_series(work: Job, from_step: Int) -> List<Series> {
-  work.kit.clips.map(clip => {
+pub fn pipe_series(job: Job, from_step: Int) -> List<Series> {
+  job.kit.clips.map(clip => {
     (room, side) = (clip.spot.room, clip.spot.side)
-    points =
-      trace_of(work, max(from_step, clip.since), step => work.readings_at(step)[room].on(side))
-    label = "{work.visit.home.rooms[room].name} {side.label}"
+    points = trace_of(job, max(from_step, clip.since), step => job.readings_at(step)[room].on(side))
+    label = "{job.visit.home.rooms[room].name} {side.label}"
     Series { label, room, is_dashed: side == :inlet, points }
   })
 }
@@ -55,11 +53,11 @@ pub fn Axis.place(self, value: F64, start: Int, end: Int) -> F64 {
   (F64(start) + F64(end - start) * (value - F64(@low)) / F64(@high - @low)).round_to(1)
 }
 
-fn trace_of(work: Job, from_step: Int, value_at: fn(Int) -> F64) -> List<Point> {
-  span = work.past.size - from_step
+fn trace_of(job: Job, from_step: Int, value_at: fn(Int) -> F64) -> List<Point> {
+  span = job.past.size - from_step
   stride = span / most_points + 1
   List.filled_by(span.ceil_div(stride) + 1, index => {
-    step = min(from_step + index * stride, work.past.size)
+    step = min(from_step + index * stride, job.past.size)
     Point { minute: step * step_minutes, value: value_at(step) }
   })
 }

@@ -11,8 +11,8 @@ import ./rooms { RoomTable }
 import ./timeline { Timeline }
 import ./water { LowestWater }
 
-pub view Debrief(work: Job) {
-  live judged = work.verdict()
+pub view Debrief(job: Job) {
+  live judged = job.verdict()
 
   <dialog.Dialog class="debrief" aria-label="Debrief" on.close={session.close_debrief()}>
     <header class="outcome {@judged.outcome.name}">
@@ -25,23 +25,23 @@ pub view Debrief(work: Job) {
       />
       <div>
         <h2 tabindex="-1" autofocus>{headline(@judged.outcome)}</h2>
-        <p>{summary(work, @judged)}</p>
-        for wrong in sizing.wrong_radiators(work.visit) key wrong.room {
-          <p class="wrong-radiator">{wrong_radiator_note(work, wrong)}</p>
+        <p>{summary(job, @judged)}</p>
+        for wrong in sizing.wrong_radiators(job.visit) key wrong.room {
+          <p class="wrong-radiator">{wrong_radiator_note(job, wrong)}</p>
         }
-        for room in work.held_back_rooms() { <p class="held-back">{held_back_note(work, room)}</p> }
-        <Timing work={work}/>
+        for room in job.held_back_rooms() { <p class="held-back">{held_back_note(job, room)}</p> }
+        <Timing job={job}/>
       </div>
     </header>
-    if not work.is_settled() {
+    if not job.is_settled() {
       <p class="alert warning unsettled">
         "The house hadn't settled. It's judged on where each room will end up, "
         "which may not be what you last saw."
       </p>
     }
-    <LowestWater work={work}/>
-    <RoomTable work={work} findings={@judged.findings}/>
-    <Timeline work={work}/>
+    <LowestWater job={job}/>
+    <RoomTable job={job} findings={@judged.findings}/>
+    <Timeline job={job}/>
     <footer class="choices">
       <button on.click={session.close_debrief()}>"Back to the valves"</button>
       if @judged.outcome == :balanced { <NextHouse/> }
@@ -50,8 +50,8 @@ pub view Debrief(work: Job) {
 }
 
 // The list of adjustments is a long way down, so its gist goes at the top.
-view Timing(work: Job) {
-  award = progress.award_for(work)
+view Timing(job: Job) {
+  award = progress.award_for(job)
 
   if award == :two_stars {
     <p class="timing">
@@ -59,8 +59,8 @@ view Timing(work: Job) {
     </p>
   } else if award == :one_star {
     <p class="timing">"★ You let every change settle before the next."</p>
-  } else if work.early_count() > 0 {
-    <p class="timing">"You made {work.early_count().with_noun("adjustment")} too early."</p>
+  } else if job.early_count() > 0 {
+    <p class="timing">"You made {job.early_count().with_noun("adjustment")} too early."</p>
   }
 }
 
@@ -78,9 +78,9 @@ table headline(outcome: Outcome) -> Str {
   :left_cold   => "Someone will be cold tonight"
 }
 
-fn summary(work: Job, judged: Verdict) -> Text {
+fn summary(job: Job, judged: Verdict) -> Text {
   water =
-    "You left the water at {work.settings.water}°, and the goal was {work.visit.goal()}° or cooler."
+    "You left the water at {job.settings.water}°, and the goal was {job.visit.goal()}° or cooler."
   faults = judged.findings.count(it => it.is_fault())
   match judged.outcome {
     :balanced if judged.findings.has(:undersized) =>
@@ -91,16 +91,16 @@ fn summary(work: Job, judged: Verdict) -> Text {
   }
 }
 
-fn held_back_note(work: Job, room: Int) -> Text {
-  (home, water) = (work.visit.home, work.settings.water)
-  own_air = home.settled_air(room, work.flow(), water)
+fn held_back_note(job: Job, room: Int) -> Text {
+  (home, water) = (job.visit.home, job.settings.water)
+  own_air = home.settled_air(room, job.flow(), water)
   "The {home.rooms[room].name.lower_ascii()}'s radiator is too small, which isn't your fault. "
     + "But as the valves stand it settles at {degrees(own_air)}, "
     + "where a fair share of water gives {degrees(home.fair_air(room, water))}."
 }
 
-fn wrong_radiator_note(work: Job, wrong: WrongRadiator) -> Text {
-  heated = work.visit.home.rooms[wrong.room]
+fn wrong_radiator_note(job: Job, wrong: WrongRadiator) -> Text {
+  heated = job.visit.home.rooms[wrong.room]
   (name, fitted, right) = (heated.name.lower_ascii(), heated.catalog_watts, wrong.right_watts)
   match wrong.mistake {
     :too_small => "With {fitted} W in the {name}, no valves can meet the goal. Fit {right} W."

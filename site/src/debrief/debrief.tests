@@ -220,9 +220,9 @@ test "in any untouched house, a held-back room only gets him told that it isn't 
   sample: AnyHouse,
 ) {
   set_time_limit(2m)
-  work = Job(sample.visit())
-  for room in work.held_back_rooms() {
-    (earlier, later) = held_back_note(work, room).lower_ascii().cut_text("isn't your fault")
+  job = Job(sample.visit())
+  for room in job.held_back_rooms() {
+    (earlier, later) = held_back_note(job, room).lower_ascii().cut_text("isn't your fault")
     expect not earlier.contains("you") and later is some(rest) and not rest.contains("you")
   }
 }

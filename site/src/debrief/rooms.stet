@@ -19,7 +19,7 @@ data Line {
 
 Line is fields.Fields
 
-pub view RoomTable(work: Job, findings: [Finding]) {
+pub view RoomTable(job: Job, findings: [Finding]) {
   live columns = [
     column("name", "Room", sortable: false),
     column("notch", "Valve", sortable: false, numeric: true),
@@ -28,7 +28,7 @@ pub view RoomTable(work: Job, findings: [Finding]) {
     column("needs", "Needs", sortable: false, numeric: true),
     column("finding", "Finding", sortable: false),
   ]
-  live table = data_table.table(lines(work, findings), line => line.name, @columns)
+  live table = data_table.table(lines(job, findings), line => line.name, @columns)
 
   <section class="room-table">
     <h3>"Room by room"</h3>
@@ -41,20 +41,20 @@ pub view RoomTable(work: Job, findings: [Finding]) {
         }
       }
     </data_table.Table>
-    for heated in work.visit.home.rooms key heated.name {
+    for heated in job.visit.home.rooms key heated.name {
       if heated.is_undersized() { <p class="alert sizing">{sizing_note(heated)}</p> }
     }
   </section>
 }
 
-fn lines(work: Job, findings: [Finding]) -> List<Line> {
-  (home, flow) = (work.visit.home, work.flow())
+fn lines(job: Job, findings: [Finding]) -> List<Line> {
+  (home, flow) = (job.visit.home, job.flow())
   List.filled_by(home.rooms.size, index => Line {
     index,
     name: home.rooms[index].name,
-    notch: work.settings.notches[index],
+    notch: job.settings.notches[index],
     flow: "{liters_an_hour(flow.through(index))} L/h",
-    settles: degrees(home.settled_air(index, flow, work.settings.water)),
+    settles: degrees(home.settled_air(index, flow, job.settings.water)),
     needs: "{home.rooms[index].target()}°",
     finding: describe(findings[index]),
   })

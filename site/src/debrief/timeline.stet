@@ -11,20 +11,20 @@ import ../wording
 data Line { number: Int, time: Text, change: Text, was_early: Bool }
 Line is fields.Fields
 
-pub view Timeline(work: Job) {
+pub view Timeline(job: Job) {
   live columns = [
     column("change", "Adjustment", sortable: false),
     column("time", "Made at", sortable: false, numeric: true),
     column("was_early", "Timing", sortable: false),
   ]
-  live table = data_table.table(lines(work), line => "{line.number}", @columns, is_paged: false)
+  live table = data_table.table(lines(job), line => "{line.number}", @columns, is_paged: false)
 
   <section class="timeline">
     <h3>"Your adjustments"</h3>
-    <p class="patience">{patience(work)}</p>
-    if not work.adjustments.is_empty() {
-      <div class="wide-only"><WholeJob work={work} width={760}/></div>
-      <div class="narrow-only"><WholeJob work={work} width={320}/></div>
+    <p class="patience">{patience(job)}</p>
+    if not job.adjustments.is_empty() {
+      <div class="wide-only"><WholeJob job={job} width={760}/></div>
+      <div class="narrow-only"><WholeJob job={job} width={320}/></div>
       <data_table.Table table={@table} label="Your adjustments">
         view cell(line, field) {
           match field {
@@ -38,32 +38,32 @@ pub view Timeline(work: Job) {
   </section>
 }
 
-view WholeJob(work: Job, width: Int) {
+view WholeJob(job: Job, width: Int) {
   <Chart
     label="How far each room was from its target, through the whole job"
-    lines={plot.room_series(work, 0)}
-    time={plot.time_axis(0, work.minute())}
-    adjustments={work.adjustments}
+    lines={plot.room_series(job, 0)}
+    time={plot.time_axis(0, job.minute())}
+    adjustments={job.adjustments}
     width={width}
     is_relative={true}
   />
 }
 
-fn patience(work: Job) -> Text {
-  (early, total) = (work.early_count(), work.adjustments.size)
+fn patience(job: Job) -> Text {
+  (early, total) = (job.early_count(), job.adjustments.size)
   if total == 0 { return "You didn't adjust anything." }
   if early == 0 { return "The house had settled before every one of them." }
   "You made {early} of {total} before the previous one had settled. "
     + "Readings that are still moving can't tell you what the last change did."
 }
 
-fn lines(work: Job) -> List<Line> {
-  List.filled_by(work.adjustments.size, number => {
-    made = work.adjustments[number]
+fn lines(job: Job) -> List<Line> {
+  List.filled_by(job.adjustments.size, number => {
+    made = job.adjustments[number]
     Line {
       number,
       time: wording.time(made.minute),
-      change: describe(work.visit.home, made),
+      change: describe(job.visit.home, made),
       was_early: made.was_early,
     }
   })

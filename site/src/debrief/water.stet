@@ -4,9 +4,9 @@ import ../rules/house { House }
 import ../rules/job { Job }
 import ../rules/valve { Notch }
 
-pub view LowestWater(work: Job) {
-  home = work.visit.home
-  lowest = home.lowest_water(work.settings.notches)
+pub view LowestWater(job: Job) {
+  home = job.visit.home
+  lowest = home.lowest_water(job.settings.notches)
 
   <section class="lowest">
     <div>
@@ -16,7 +16,7 @@ pub view LowestWater(work: Job) {
       } else {
         <p class="figure">"None"</p>
       }
-      if work.settings.notches.has(valve.closed) {
+      if job.settings.notches.has(valve.closed) {
         <p class="note muted">"A radiator is shut off."</p>
       } else {
         if lowest is none {
@@ -36,11 +36,11 @@ pub view LowestWater(work: Job) {
       <Bar
         label="Your valves"
         home={home}
-        notches={work.settings.notches}
+        notches={job.settings.notches}
         is_own={true}
-        holds_back={not work.held_back_rooms().is_empty()}
+        holds_back={not job.held_back_rooms().is_empty()}
       />
-      <Bar label="An expert's valves" home={home} notches={work.visit.expert.notches}/>
+      <Bar label="An expert's valves" home={home} notches={job.visit.expert.notches}/>
     </dl>
   </section>
 }

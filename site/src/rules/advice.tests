@@ -4,46 +4,46 @@ import ./progress
 import ./samples { AnyHouse, AnySize }
 import ./thermometers { Side, Spot }
 
-fn follow(edit work: Job, step: Advice) {
+fn follow(edit job: Job, step: Advice) {
   match step {
-    :measure(room) => for side in Side.all { work.toggle_clip(Spot { room, side }) }
-    :wait => work.wait_a_step()
-    :refit(wrong) => work.fit_radiator(wrong.room, wrong.right_watts)
-    :open(room) => work.turn_valve(room, work.settings.notches[room] + 1)
-    :throttle(room, notch) => work.turn_valve(room, notch)
-    :cool_water => work.set_water(work.settings.water - 1)
-    :heat_water => work.set_water(work.settings.water + 1)
+    :measure(room) => for side in Side.all { job.toggle_clip(Spot { room, side }) }
+    :wait => job.wait_a_step()
+    :refit(wrong) => job.fit_radiator(wrong.room, wrong.right_watts)
+    :open(room) => job.turn_valve(room, job.settings.notches[room] + 1)
+    :throttle(room, notch) => job.turn_valve(room, notch)
+    :cool_water => job.set_water(job.settings.water - 1)
+    :heat_water => job.set_water(job.settings.water + 1)
     :hand_over => {}
   }
 }
 
 // A cold room is only throttled if the water alone is to blame, and no other room has any to spare.
-fn expect_can_spare_water(work: Job, room: Int) {
-  (findings, held_back) = (work.verdict().findings, work.held_back_rooms())
+fn expect_can_spare_water(job: Job, room: Int) {
+  (findings, held_back) = (job.verdict().findings, job.held_back_rooms())
   expect not held_back.has(room)
   if not findings[room].is_fault() { return }
   expect findings[room] == :water_too_cool
   for index, finding in findings {
     if finding.is_fault() or held_back.has(index) { continue }
-    expect work.settings.notches[index] <= work.visit.expert.notches[index]
+    expect job.settings.notches[index] <= job.visit.expert.notches[index]
   }
 }
 
-fn follow_to_the_end(edit work: Job) {
+fn follow_to_the_end(edit job: Job) {
   for _ in 0..20_000 {
-    step = next_step(work)
+    step = next_step(job)
     if step == :hand_over { break }
-    if step is :throttle(room, _) { expect_can_spare_water(work, room) }
-    follow(edit work, step)
+    if step is :throttle(room, _) { expect_can_spare_water(job, room) }
+    follow(edit job, step)
   }
 
-  expect next_step(work) == :hand_over
+  expect next_step(job) == :hand_over
 }
 
 fn expect_good_advice(sample: AnyHouse) {
-  var work = Job(sample.visit())
-  follow_to_the_end(edit work)
-  expect progress.award_for(work) == :one_star
+  var job = Job(sample.visit())
+  follow_to_the_end(edit job)
+  expect progress.award_for(job) == :one_star
 }
 
 // Each room gets one of the sizes that it's offered.
@@ -56,9 +56,9 @@ fn expect_good_advice_after_fitting(sample: AnyHouse, sizes: [AnySize]) {
     if original.is_undersized() and visit.has_new_radiator(room) { has_upsized = true }
   }
 
-  var work = Job(visit)
-  follow_to_the_end(edit work)
-  expect progress.award_for(work) == if has_upsized { :two_stars } else { :one_star }
+  var job = Job(visit)
+  follow_to_the_end(edit job)
+  expect progress.award_for(job) == if has_upsized { :two_stars } else { :one_star }
 }
 
 test "following the advice earns a star, from any settings in any house" (sample: AnyHouse) {
@@ -80,10 +80,10 @@ test "a radiator that only needless ones let meet the goal is replaced after the
     visit.fit(room, if room == 1 { 4500 } else { 8000 })
   }
 
-  var work = Job(visit)
-  follow_to_the_end(edit work)
-  expect work.visit.home == work.visit.original.with_radiator(1, 5000)
-  expect progress.award_for(work) == :two_stars
+  var job = Job(visit)
+  follow_to_the_end(edit job)
+  expect job.visit.home == job.visit.original.with_radiator(1, 5000)
+  expect progress.award_for(job) == :two_stars
 }
 
 test "a cold room isn't throttled, even when it takes the most water for its needs" {
@@ -103,9 +103,9 @@ test "a loft that's held back is opened before the water is touched, and that le
     water: each(34, 40, 44),
   }
 
-  var work = Job(sample.visit())
-  follow(edit work, :measure(0))
-  expect next_step(work) == :open(7)
+  var job = Job(sample.visit())
+  follow(edit job, :measure(0))
+  expect next_step(job) == :open(7)
   expect_good_advice(sample)
 }
 

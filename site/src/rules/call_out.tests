@@ -21,11 +21,11 @@ test "the room that's complained of is starved, and no starved room is farther b
   number: Number,
 ) {
   set_time_limit(2m)
-  work = Job(visit(number))
-  (rooms, findings) = (work.visit.home.rooms, work.verdict().findings)
-  named = rooms.find_where(it => work.visit.complaint.contains("the {it.name.lower_ascii()}."))
+  job = Job(visit(number))
+  (rooms, findings) = (job.visit.home.rooms, job.verdict().findings)
+  named = rooms.find_where(it => job.visit.complaint.contains("the {it.name.lower_ascii()}."))
     else panic("a complaint names a room")
-  shortfalls = List.filled_by(rooms.size, index => F64(rooms[index].target()) - work.now[index].air)
+  shortfalls = List.filled_by(rooms.size, index => F64(rooms[index].target()) - job.now[index].air)
 
   expect findings[named] == :starved
   for index, finding in findings {

@@ -21,41 +21,41 @@ pub type Move =
 
 pub Move is Json
 
-pub fn perform(edit work: Job, move: Move) {
-  spec was = old work.settings
+pub fn perform(edit job: Job, move: Move) {
+  spec was = old job.settings
 
   // A move sets the control that it names, and no other.
-  claim work.settings.notches == match move {
-    :turn(room, notch) if room < work.visit.home.rooms.size => was.notches.with_item_at(room, notch)
+  claim job.settings.notches == match move {
+    :turn(room, notch) if room < job.visit.home.rooms.size => was.notches.with_item_at(room, notch)
     else => was.notches
   }
 
-  claim work.settings.water == if move is :set_water(water) { water } else { was.water }
-  claim work.visit.home == match move {
-    :fit(room, watts) if old work.visit.offers(room, watts) =>
-      old work.visit.home.with_radiator(room, watts)
-    else => old work.visit.home
+  claim job.settings.water == if move is :set_water(water) { water } else { was.water }
+  claim job.visit.home == match move {
+    :fit(room, watts) if old job.visit.offers(room, watts) =>
+      old job.visit.home.with_radiator(room, watts)
+    else => old job.visit.home
   }
 
-  claim work.visit.goal() == old work.visit.goal()
-  claim if move is :clip(_) | :wait(_) | :hand_over { work.adjustments == old work.adjustments }
+  claim job.visit.goal() == old job.visit.goal()
+  claim if move is :clip(_) | :wait(_) | :hand_over { job.adjustments == old job.adjustments }
 
   // Handing over lists every adjustment and passes no time, and no move changes what's been listed.
   claim if move == :hand_over {
-    work.listed == work.adjustments.size and work.past.size == old work.past.size
+    job.listed == job.adjustments.size and job.past.size == old job.past.size
   }
 
-  claim work.keeps_listed(old work)
+  claim job.keeps_listed(old job)
 
   // Saved text can be edited by hand, and so may name a room or a size that isn't there.
-  room_count = work.visit.home.rooms.size
+  room_count = job.visit.home.rooms.size
   match move {
-    :turn(room, notch) => if room < room_count { work.turn_valve(room, notch) }
-    :set_water(water) => work.set_water(water)
-    :clip(spot) => if spot.room < room_count { work.toggle_clip(spot) }
-    :wait(steps) => for _ in 0..steps { work.wait_a_step() }
-    :hand_over => work.hand_over()
-    :fit(room, watts) => if work.visit.offers(room, watts) { work.fit_radiator(room, watts) }
+    :turn(room, notch) => if room < room_count { job.turn_valve(room, notch) }
+    :set_water(water) => job.set_water(water)
+    :clip(spot) => if spot.room < room_count { job.toggle_clip(spot) }
+    :wait(steps) => for _ in 0..steps { job.wait_a_step() }
+    :hand_over => job.hand_over()
+    :fit(room, watts) => if job.visit.offers(room, watts) { job.fit_radiator(room, watts) }
   }
 }
 
@@ -68,8 +68,8 @@ pub fn write(edit moves: List<Move>, move: Move) {
 }
 
 pub fn replay(take visit: Visit, moves: [Move]) -> Job {
-  var work = Job(visit)
-  for move in moves { perform(edit work, move) }
+  var job = Job(visit)
+  for move in moves { perform(edit job, move) }
 
-  work
+  job
 }

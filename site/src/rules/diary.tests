@@ -1,13 +1,13 @@
 test "a job that's rebuilt from its diary is the same job" (moves: List<Move>) {
   set_time_limit(2m)
-  var work = Job(visits.cottage())
+  var job = Job(visits.cottage())
   var written = List<Move>()
   for move in moves {
-    perform(edit work, move)
+    perform(edit job, move)
     write(edit written, move)
   }
 
-  expect replay(visits.cottage(), json.decode<List<Move>>(json.encode(written))) == work
+  expect replay(visits.cottage(), json.decode<List<Move>>(json.encode(written))) == job
 }
 
 test "waits are joined, up to the longest that can be written" {
@@ -26,7 +26,7 @@ test "a fitting is saved, and a size or a room that isn't on offer is ignored" {
     (8, 3500, 1700),
   )
   saved = json.encode<List<Move>>([:fit(room, watts)])
-  work = replay(visits.bakery(), json.decode<List<Move>>(saved))
-  expect work.visit.home.rooms[7].catalog_watts == fitted
-  expect work.adjustments.is_empty() == (fitted == 1700)
+  job = replay(visits.bakery(), json.decode<List<Move>>(saved))
+  expect job.visit.home.rooms[7].catalog_watts == fitted
+  expect job.adjustments.is_empty() == (fitted == 1700)
 }

@@ -130,24 +130,24 @@ pub fn Progress.earn(edit self, award: Award) {
   if Int(award) > Int(record.award) { record.award = award }
 }
 
-pub fn award_for(work: Job) -> Award {
-  spec is_balanced = verdict.judge(work.visit, work.settings).outcome == :balanced
-  spec is_unmarked = every made in work.adjustments { not made.was_early }
-  spec is_fair = work.visit.home.holds_none_back(work.settings)
-  spec earns_a_star = is_balanced and is_unmarked and is_fair and sizing.has_none_wrong(work.visit)
-  spec has_upsized = any room in 0..work.visit.home.rooms.size {
-    sizing.replaced_undersized(work.visit, room)
+pub fn award_for(job: Job) -> Award {
+  spec is_balanced = verdict.judge(job.visit, job.settings).outcome == :balanced
+  spec is_unmarked = every made in job.adjustments { not made.was_early }
+  spec is_fair = job.visit.home.holds_none_back(job.settings)
+  spec earns_a_star = is_balanced and is_unmarked and is_fair and sizing.has_none_wrong(job.visit)
+  spec has_upsized = any room in 0..job.visit.home.rooms.size {
+    sizing.replaced_undersized(job.visit, room)
   }
 
   claim (result == :two_stars) == (earns_a_star and has_upsized)
   claim (result == :one_star) == (earns_a_star and not has_upsized)
   claim (result == :unearned) == not is_balanced
 
-  if work.verdict().outcome != :balanced { return :unearned }
-  if work.early_count() > 0 or not work.held_back_rooms().is_empty() { return :tick }
-  if not sizing.wrong_radiators(work.visit).is_empty() { return :tick }
-  for room in 0..work.visit.home.rooms.size {
-    if sizing.has_replaced_undersized(work.visit, room) { return :two_stars }
+  if job.verdict().outcome != :balanced { return :unearned }
+  if job.early_count() > 0 or not job.held_back_rooms().is_empty() { return :tick }
+  if not sizing.wrong_radiators(job.visit).is_empty() { return :tick }
+  for room in 0..job.visit.home.rooms.size {
+    if sizing.has_replaced_undersized(job.visit, room) { return :two_stars }
   }
 
   :one_star

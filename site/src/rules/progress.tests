@@ -5,13 +5,13 @@ import ./expert
 // Makes each change in a settled house, so that none is marked.
 fn patient_job(take visit: Visit, fittings: [(Int, Int)], settings: Settings) -> Job {
   visit.as_found = settings
-  var work = Job(visit)
+  var job = Job(visit)
   for (room, watts) in fittings {
-    while not work.is_settled() { work.wait_a_step() }
-    work.fit_radiator(room, watts)
+    while not job.is_settled() { job.wait_a_step() }
+    job.fit_radiator(room, watts)
   }
 
-  work
+  job
 }
 
 fn bakery_job(fittings: [(Int, Int)], loft: Int, water: Int) -> Job {
@@ -40,15 +40,15 @@ test "a needless radiator costs the stars, but only while it's on the wall" {
 
   settings = Settings { notches: [4, 3, 2, 5], water: 41 }
   expect award_for(patient_job(visits.cottage(), [(3, 4000)], settings)) == :tick
-  work = patient_job(visits.cottage(), [(3, 4000), (3, 3500)], settings)
-  expect award_for(work) == :one_star
-  expect room.tenths(work.visit.home.settled_air(3, work.flow(), 41)) == 195
+  job = patient_job(visits.cottage(), [(3, 4000), (3, 3500)], settings)
+  expect award_for(job) == :one_star
+  expect room.tenths(job.visit.home.settled_air(3, job.flow(), 41)) == 195
 }
 
 test "a mark costs both stars" {
-  var work = bakery_job([(7, 3500)], 4, 41)
-  work.set_water(40)
-  expect award_for(work) == :tick
+  var job = bakery_job([(7, 3500)], 4, 41)
+  job.set_water(40)
+  expect award_for(job) == :tick
 }
 
 // The bakery is the only set house that has one, and it's tested above.

@@ -14,20 +14,20 @@ pub data Waited { stamp: Stamp? = none, waits: List<Move> = [] }
 pub Waited is Json
 
 // Time that was saved for any other work is dropped.
-pub fn Waited.after_step(self, work: Progress) -> Waited {
-  var later = if @stamp == stamp_of(work) { self } else { Waited { stamp: stamp_of(work) } }
+pub fn Waited.after_step(self, progress: Progress) -> Waited {
+  var later = if @stamp == stamp_of(progress) { self } else { Waited { stamp: stamp_of(progress) } }
   diary.write(edit later.waits, :wait(1))
   later
 }
 
-pub fn Waited.added_to(self, work: Progress) -> Progress {
+pub fn Waited.added_to(self, progress: Progress) -> Progress {
   // Work that has no time saved apart from it opens just as it is.
-  claim if @stamp != stamp_of(work) { identical(result, work) }
-  claim result.differs_only_at(work, work.address)
-  claim result.record_at(work.address).award == work.record_at(work.address).award
+  claim if @stamp != stamp_of(progress) { identical(result, progress) }
+  claim result.differs_only_at(progress, progress.address)
+  claim result.record_at(progress.address).award == progress.record_at(progress.address).award
 
-  var whole = copy work
-  if @stamp == stamp_of(work) {
+  var whole = copy progress
+  if @stamp == stamp_of(progress) {
     for wait in @waits { whole.note(wait) }
   }
 
@@ -43,6 +43,10 @@ pub proof fn stays_where_it_passed(earlier: Waited, timed: Progress, opened: Pro
   claim identical(earlier.after_step(timed).added_to(opened), opened)
 }
 
-fn stamp_of(work: Progress) -> Stamp {
-  Stamp { revision: work.revision, address: work.address, call_out_number: work.call_out_number }
+fn stamp_of(progress: Progress) -> Stamp {
+  Stamp {
+    revision: progress.revision,
+    address: progress.address,
+    call_out_number: progress.call_out_number,
+  }
 }
