@@ -3,6 +3,8 @@
 import json
 import test_tabs { css, open_tab, wait }
 import ./rules/progress { Progress, Record }
+import ./rules/samples { bakery_valves }
+import ./saves { open_saved, open_saved_text, overwrite_save, patient_bakery, read_save }
 import ./steps { cells, click_times, clip, rush_the_cottage, settle, text, throttle, visit_house }
 
 with test_tabs
@@ -71,8 +73,7 @@ test "a patient trainee earns a star, and is sent to the next house" {
 
 test "a well-chosen radiator earns two stars, which outlast a worse try and starting over" {
   set_time_limit(2m)
-  tab = open_tab("/")
-  steps.refit_the_bakery_patiently(tab, [(7, 3500)], 4, 40)
+  tab = open_saved(patient_bakery(fit: [("Loft", 3500)], water: 40))
   tab.click("Hand over")
   expect text(tab, ".timing").starts_with("★★ You")
   tab.click("Back to the valves")
@@ -171,9 +172,7 @@ test "the page works when nothing can be saved" {
 
 test "saved text can't put a valve between notches or past its end, or in a missing room" {
   (turn, notch) = each(("0,3", 3), ("0,2.5", 8), ("0,9", 8), ("4,3", 8))
-  tab = open_tab("/")
-  tab.store(:local, "progress", `{"records":[["cottage",{"moves":[{"turn":[` + turn + `]}]}]]}`)
-  tab.reload()
+  tab = open_saved_text(`{"records":[["cottage",{"moves":[{"turn":[` + turn + `]}]}]]}`)
   expect text(tab, ".notch") == "Valve {notch} | Valve 8 | Valve 8 | Valve 8"
 }
 
@@ -195,8 +194,7 @@ test "all four tabs and their awards are in view on a phone" {
   var saved = Progress {}
   for index, place in Address.all { saved.records[place] = Record { award: awards[index] } }
 
-  tab = open_tab("/")
-  tab.store(:local, "progress", json.encode(saved))
+  tab = open_saved(saved)
   for width in [320, 360, 414, 448, 543, 544] {
     tab.resize(width, 740)
     boxes = tab.bounding_boxes(css("[role=tab], .medal"))
@@ -245,11 +243,8 @@ test "agreeing to start the cottage over doesn't wipe the house that another tab
 }
 
 test "a star that was earned with the loft held back, before that cost anything, is kept" {
-  tab = open_tab("/")
-  steps.set_the_bakery_patiently(tab, 1, 40)
-  saved = tab.stored(:local, "progress") else panic("the work was saved")
-  tab.store(:local, "progress", saved.replace("unearned", "flawless"))
-  tab.reload()
+  held_back = json.encode(patient_bakery(loft_notch: 1, water: 40))
+  tab = open_saved_text(held_back.replace("unearned", "flawless"))
   steps.look_at_debrief(tab)
   expect text(tab, ".medal") == "★"
 }
@@ -288,7 +283,7 @@ test "saved work that can't be read opens as a new page" {
   tab.click("15 min")
   wait(1s)
   throttle(tab, "Kitchen", 1)
-  tab.store(:local, "progress", `{"records":[["semi",{"award":"flawless"}],["cottage",3]]}`)
+  overwrite_save(tab, `{"records":[["semi",{"award":"flawless"}],["cottage",3]]}`)
   tab.reload()
   expect tab.screen() == as_new
 }
@@ -335,9 +330,7 @@ test "a rushed bakery earns the tick, and leads on to the first call-out with no
   set_time_limit(2m)
   tab = open_tab("/")
   visit_house(tab, 3)
-  steps.balance_the_bakery(tab)
-  throttle(tab, "Living room", 1)
-  throttle(tab, "Nursery", 4)
+  for room, name in tab.texts(css(".room h3")) { throttle(tab, name, 8 - bakery_valves()[room]) }
   click_times(tab, "Cooler water", 4)
   tab.click("Hand over")
   expect text(tab, ".outcome h2, .timing") == "Balanced | You made 8 adjustments too early."
@@ -366,10 +359,7 @@ const earlier_waited =
 
 test "an earlier build's work and awards open as they were, with the time that belongs to them" {
   (revision, elapsed) = each(("7", "1 h 00 min"), ("6", "0 h 00 min"))
-  tab = open_tab("/")
-  tab.store(:local, "progress", earlier_progress)
-  tab.store(:local, "waited", earlier_waited.replace("7", revision))
-  tab.reload()
+  tab = open_saved_text(earlier_progress, waited: earlier_waited.replace("7", revision))
   expect text(tab, "[role=tab]") == "Wren Cottage | 14 Alder Road ★ | The Old Bakery ✓ | Call-out"
   expect text(tab, "[role=tab][aria-selected=true]") == "The Old Bakery ✓"
   expect text(tab, ".elapsed, .settling, [aria-label=Kitchen] .notch")
@@ -377,13 +367,12 @@ test "an earlier build's work and awards open as they were, with the time that b
 }
 
 test "work and time are saved in the words that an earlier build reads" {
-  tab = open_tab("/")
-  tab.store(:local, "progress", earlier_progress.replace("7", "5"))
-  tab.reload()
+  // Going to the cottage and back makes two more revisions.
+  tab = open_saved_text(earlier_progress.replace("7", "5"))
   for number in [1, 3] { visit_house(tab, number) }
   tab.click("1 hour")
   wait(1s)
-  expect tab.stored(:local, "progress") == earlier_progress
+  expect read_save(tab) == earlier_progress
   expect tab.stored(:local, "waited") == earlier_waited
 }
 

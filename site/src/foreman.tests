@@ -1,4 +1,6 @@
 import test_tabs { open_tab }
+import ./rules/valve { Notch }
+import ./saves { open_saved, patient_bakery, patient_work }
 import ./steps { click_times, clip, settle, text, throttle, visit_house }
 
 with test_tabs
@@ -44,8 +46,7 @@ test "when only the water is wrong, he says to turn it up" {
 }
 
 test "he doesn't say to hand over until the loft is no longer held back" {
-  tab = open_tab("/")
-  steps.set_the_bakery_patiently(tab, 1, 40)
+  tab = open_saved(patient_bakery(loft_notch: 1, water: 40))
   tab.click("Tips")
   for _ in 0..2 {
     settle(tab)
@@ -65,8 +66,7 @@ test "once the house has settled, he names the right size before any valve, wate
     (2500, 0, 40, "is too small for the goal"),
     (4500, 4, 40, "is bigger than it needs"),
   )
-  tab = open_tab("/")
-  steps.refit_the_bakery_patiently(tab, [(7, watts)], notch, water)
+  tab = open_saved(patient_bakery(fit: [("Loft", watts)], loft_notch: notch, water: water))
   tab.click("Tips")
   expect text(tab, ".tip").contains("let time pass")
   settle(tab)
@@ -75,8 +75,9 @@ test "once the house has settled, he names the right size before any valve, wate
 
 test "he takes wrong radiators in the debrief's order, and then says to hand over" {
   set_time_limit(2m)
-  tab = open_tab("/")
-  steps.refit_the_bakery_patiently(tab, [(7, 4500), (5, 2500)], 5, 40)
+  tab = open_saved(
+    patient_bakery(fit: [("Loft", 4500), ("Nursery", 2500)], loft_notch: 5, water: 40)
+  )
   tab.click("Tips")
   settle(tab)
   expect text(tab, ".tip") == "The nursery's radiator was big enough. Put the original back."
@@ -90,9 +91,8 @@ test "he takes wrong radiators in the debrief's order, and then says to hand ove
 
 test "he says to put the cottage's original back, whether or not the job is balanced" {
   set_time_limit(2m)
-  (watts, notches) = each((8000, [8, 8, 8, 8]), (4000, [4, 3, 2, 5]))
-  tab = open_tab("/")
-  steps.set_patiently(tab, :cottage, [(3, watts)], notches, 41)
+  (watts, notches) = each((8000, [Notch(8), 8, 8, 8]), (4000, [4, 3, 2, 5]))
+  tab = open_saved(patient_work(:cottage, fit: [("Bedroom", watts)], notches: notches, water: 41))
   settle(tab)
   expect text(tab, ".tip") == "The bedroom's radiator was big enough. Put the original back."
 }

@@ -1,5 +1,8 @@
+import json
 import test_tabs { BrowserTab, css, open_tab, wait }
 import ./rules/call_out
+import ./rules/progress { Progress }
+import ./saves { overwrite_save, read_save }
 import ./steps { click_times, text, throttle, visit_house }
 
 with test_tabs
@@ -39,9 +42,9 @@ test "a yes discards nothing but time that another tab has added since the quest
     visit_house(other, 1)
     expect text(other, "[aria-label=Kitchen] .notch") == "Valve 7"
   } else {
-    saved = other.stored(:local, "progress")
+    saved = read_save(other)
     if asking.is_visible("Discard") { asking.click("Discard") }
-    expect asking.stored(:local, "progress") == saved
+    expect read_save(asking) == saved
   }
 
   // He can still ask again.
@@ -121,7 +124,8 @@ test "the number stays with the house on screen when another tab takes a new one
 
   // A tab that's frozen doesn't hear of the change, and only finds it at its next save.
   is_heard = each(true, false)
-  tab.store(:local, "progress", `{"address":"call_out","call_out_number":37}`, is_heard: is_heard)
+  taken = Progress { address: :call_out, call_out_number: 37 }
+  overwrite_save(tab, json.encode(taken), is_heard: is_heard)
   if not is_heard {
     expect text(tab, ".job-card h2") == "Call-out 1" and tab.count(css(".room")) == 8
     throttle(tab, "Kitchen", 1)

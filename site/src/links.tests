@@ -1,5 +1,7 @@
 import test_tabs { BrowserTab, css, open_blank_tab, open_tab, wait }
 import ./copier { Copier }
+import ./rules/progress { Progress, Record }
+import ./saves { open_saved }
 import ./steps { text, throttle, visit_house }
 
 with test_tabs
@@ -81,20 +83,18 @@ test "a link leaves the set houses' work alone, and replaces an untouched call-o
   expect text(tab, "[aria-label=Kitchen] .notch") == "Valve 6"
 }
 
-// Opens a link to call-out 37 in a browser that's at the cottage, and has this record for
-// number 12.
-fn open_over(record: Str) -> BrowserTab {
-  tab = open_blank_tab()
-  tab.store(:local, "progress", `{"call_out_number":12,"records":[["call_out",` + record + `]]}`)
-  tab.visit("/?call-out=37")
-  tab
+// The save of a trainee who's at the cottage, and has this record for call-out 12.
+fn with_call_out_12(record: Record) -> Progress {
+  var saved = Progress { call_out_number: 12 }
+  saved.records[:call_out] = record
+  saved
 }
 
-const some_work = `{"moves":[{"turn":[0,3]}]}`
-const an_award = `{"award":"flawless"}`
+const some_work = Record { moves: [:turn(0, 3)] }
+const an_award = Record { award: :one_star }
 
 test "a link asks before it discards work or an award, and then opens the house as it's found" {
-  tab = open_over(each(some_work, an_award))
+  tab = open_saved(with_call_out_12(each(some_work, an_award)), address: "/?call-out=37")
   expect tab.is_visible("Discard your work on call-out 12?")
   expect tab.is_visible("This link opens call-out 37 in its place. Any award goes with the work.")
   tab.click("Discard")
@@ -104,7 +104,7 @@ test "a link asks before it discards work or an award, and then opens the house 
 
 test "without a yes, a link changes nothing and doesn't ask again" {
   (record, medal, valve) = each((some_work, "", "Valve 3"), (an_award, "★", "Valve 8"))
-  tab = open_over(record)
+  tab = open_saved(with_call_out_12(record), address: "/?call-out=37")
   expect tab.is_visible("Discard")
   if each(true, false) { tab.click("Cancel") } else { tab.reload() }
   expect selected(tab) == "Wren Cottage" and not tab.is_visible("Discard")
@@ -115,7 +115,7 @@ test "without a yes, a link changes nothing and doesn't ask again" {
 }
 
 test "a link's question is withdrawn if another tab changes anything" {
-  asking = open_over(some_work)
+  asking = open_saved(with_call_out_12(some_work), address: "/?call-out=37")
   other = open_tab("/")
   expect asking.is_visible("Discard")
   visit_house(other, 4)

@@ -1,8 +1,8 @@
 // The questions that are asked before work is discarded.
-import json
-import test_tabs { BrowserTab, open_blank_tab, open_tab, wait }
+import test_tabs { BrowserTab, open_tab, wait }
 import ./rules/call_out
 import ./rules/progress { Progress }
+import ./saves { open_saved, overwrite_save, patient_work, read_save }
 import ./steps { Change, make, text, throttle }
 
 with test_tabs
@@ -53,10 +53,10 @@ test "a link that has been answered says nothing of a later change" {
 test "a yes that comes just after another tab's change discards nothing, and the link says so" {
   tab = open_tab("/?call-out=37")
   throttle(tab, "Kitchen", 1)
-  earlier = tab.stored(:local, "progress")
+  earlier = read_save(tab)
   throttle(tab, "Kitchen", 1)
   ask(:link, tab)
-  tab.store(:local, "progress", earlier, is_heard: false)
+  overwrite_save(tab, earlier, is_heard: false)
   tab.click("Discard")
   expect text(tab, "[aria-label=Kitchen] .notch, .job-card h2") == "Valve 7 | Call-out 37"
   expect alerts(tab).starts_with("Call-out 12 wasn't opened")
@@ -65,8 +65,7 @@ test "a yes that comes just after another tab's change discards nothing, and the
 test "the debrief's question outlasts another tab's wait, but not its hand-over" {
   set_time_limit(2m)
   expert = call_out.visit(1).expert
-  asking = open_tab("/")
-  steps.set_patiently(asking, :call_out, [], expert.notches.map(it => Int(it)), expert.water)
+  asking = open_saved(patient_work(:call_out, notches: expert.notches, water: expert.water))
   other = open_tab("/")
   asking.click("Hand over")
   asking.click("Next house")
@@ -110,9 +109,7 @@ test "after any yes the house is there to come back to, less just what he was wa
   var saved = Progress { address: :call_out, call_out_number: number }
   saved.note(:turn(0, 3))
   saved.earn(:one_star)
-  tab = open_blank_tab()
-  tab.store(:local, "progress", json.encode(saved))
-  tab.visit("/")
+  tab = open_saved(saved)
 
   ask(each(Question.all), tab)
   keeps_award = says_award_stays(text(tab, "dialog p"))

@@ -1,7 +1,5 @@
 // What a trainee does and reads, for the page tests.
-import json
 import test_tabs { BrowserTab, css, wait }
-import ./rules/progress { Address, Progress }
 
 pub fn click_times(tab: BrowserTab, label: Str, times: Int) {
   for _ in 0..times { tab.click(label) }
@@ -82,40 +80,6 @@ pub fn balance_the_bakery(tab: BrowserTab) {
   for name in ["Kitchen", "Bedroom", "Loft"] { throttle(tab, name, 4) }
   for name in ["Bathroom", "Study"] { throttle(tab, name, 5) }
   throttle(tab, "Dining room", 3)
-}
-
-// Leaves the bakery with an expert's valves, apart from the loft's, and no adjustment early.
-pub fn set_the_bakery_patiently(tab: BrowserTab, loft: Int, water: Int) {
-  refit_the_bakery_patiently(tab, [], loft, water)
-}
-
-pub fn refit_the_bakery_patiently(tab: BrowserTab, fittings: [(Int, Int)], loft: Int, water: Int) {
-  set_patiently(tab, :bakery, fittings, [4, 5, 7, 3, 4, 4, 3, loft], water)
-}
-
-// Each fitting is a room and its new radiator's watts. The water is set last, with no wait after
-// it.
-pub fn set_patiently(
-  tab: BrowserTab,
-  address: Address,
-  fittings: [(Int, Int)],
-  notches: [Int],
-  water: Int,
-) {
-  var saved = Progress { address }
-  for (room, watts) in fittings {
-    saved.note(:fit(room, watts))
-    saved.note(:wait(100))
-  }
-
-  for room, notch in notches {
-    saved.note(:turn(room, notch))
-    saved.note(:wait(100))
-  }
-
-  saved.note(:set_water(water))
-  tab.store(:local, "progress", json.encode(saved))
-  tab.reload()
 }
 
 // One column of a table, counting from 1.

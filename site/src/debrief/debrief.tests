@@ -1,5 +1,6 @@
 import test_tabs { css, open_tab, wait }
 import ../rules/samples { AnyHouse }
+import ../saves { open_saved, patient_bakery }
 import ../steps { click_times, cells, rush_the_cottage, settle, text, throttle, visit_house }
 
 with test_tabs
@@ -139,8 +140,7 @@ test "the untouched cottage at 39° has one cold room, and both causes are named
 test "holding the loft back costs the star, and nothing else" {
   set_time_limit(2m)
   (loft, air) = each((1, "14.3°"), (2, "15.0°"))
-  tab = open_tab("/")
-  steps.set_the_bakery_patiently(tab, loft, 40)
+  tab = open_saved(patient_bakery(loft_notch: loft, water: 40))
   expect text(tab, ".goal").ends_with("and give any undersized radiator its fair share of water.")
   tab.click("Hand over")
   expect text(tab, ".outcome h2, .timing, .figure") == "Balanced | 39°"
@@ -156,8 +156,7 @@ test "a loft that's near its share or shut off gets no word of a fair share" {
   set_time_limit(2m)
   (loft, last_row, medal) =
     each((3, "15.6° | Radiator too small, not your fault", "★"), (0, "8.0° | Left shut off", ""))
-  tab = open_tab("/")
-  steps.set_the_bakery_patiently(tab, loft, 40)
+  tab = open_saved(patient_bakery(loft_notch: loft, water: 40))
   tab.click("Hand over")
   expect text(tab, ".room-table td:nth-child(4), .room-table .status").ends_with(last_row)
   expect not text(tab, ".debrief").contains("fair share")
@@ -168,8 +167,7 @@ test "a loft that's near its share or shut off gets no word of a fair share" {
 test "a room that's held back is named whatever the outcome" {
   set_time_limit(2m)
   (water, headline) = each((34, "Someone will be cold tonight"), (44, "Warm, but running hot"))
-  tab = open_tab("/")
-  steps.set_the_bakery_patiently(tab, 2, water)
+  tab = open_saved(patient_bakery(loft_notch: 2, water: water))
   tab.click("Hand over")
   expect text(tab, ".outcome h2") == headline and tab.count(css(".held-back")) == 1
   if water == 34 {
@@ -180,8 +178,7 @@ test "a room that's held back is named whatever the outcome" {
 test "the electricity for valves that hold a room back says so" {
   set_time_limit(2m)
   loft = each(1, 4)
-  tab = open_tab("/")
-  steps.set_the_bakery_patiently(tab, loft, 40)
+  tab = open_saved(patient_bakery(loft_notch: loft, water: 40))
   tab.click("Hand over")
   expect tab.texts(css(".use")).map(it => it.contains("held back")) == [false, loft == 1, false]
   if loft == 1 {

@@ -1,5 +1,6 @@
 import test_tabs { BrowserTab, css, open_tab }
-import ../steps { refit_the_bakery_patiently, set_patiently, text }
+import ../saves { open_saved, patient_bakery, patient_work }
+import ../steps { text }
 
 with test_tabs
 
@@ -13,8 +14,7 @@ fn last_room(tab: BrowserTab) -> Text { room_row(tab, tab.count(css(".room-table
 
 test "with 3500 W in the loft, nothing is said of an undersized radiator" {
   set_time_limit(2m)
-  tab = open_tab("/")
-  refit_the_bakery_patiently(tab, [(7, 3500)], 4, 40)
+  tab = open_saved(patient_bakery(fit: [("Loft", 3500)], water: 40))
   tab.click("Hand over")
   expect last_room(tab) == "19.5° | Warm"
   expect text(tab, ".outcome h2, .wrong-radiator, .figure") == "Balanced | 39°"
@@ -31,8 +31,7 @@ test "with the right size, a cold loft is put down to its valve or the water" {
     (5, 40, "19.2° | Warm", "40°"),
     (5, 39, "18.8° | Water too cool", "40°"),
   )
-  tab = open_tab("/")
-  refit_the_bakery_patiently(tab, [(7, 3000)], notch, water)
+  tab = open_saved(patient_bakery(fit: [("Loft", 3000)], loft_notch: notch, water: water))
   tab.click("Hand over")
   expect last_room(tab) == loft
   expect text(tab, ".wrong-radiator, .figure, .entry:last-child .bar") == "{lowest} | 40°"
@@ -45,8 +44,7 @@ test "a radiator that's too small is named whatever the outcome, and the goal st
     (5, 43, "19.4° | Warm", "Warm, but running hot", "42°"),
     (0, 40, "8.0° | Left shut off", "Someone will be cold tonight", "None"),
   )
-  tab = open_tab("/")
-  refit_the_bakery_patiently(tab, [(7, 2500)], notch, water)
+  tab = open_saved(patient_bakery(fit: [("Loft", 2500)], loft_notch: notch, water: water))
   expect text(tab, ".goal strong") == "40° or cooler"
   tab.click("Hand over")
   expect last_room(tab) == loft
@@ -65,8 +63,7 @@ test "a radiator that's too big or needless is named, and the job is still balan
     (4500, 1900, "20.7°", "The loft didn't need 4500 W. 3000 W would do."),
     (3500, 2500, "19.5°", "The nursery's radiator was big enough. Balancing would have done."),
   )
-  tab = open_tab("/")
-  refit_the_bakery_patiently(tab, [(7, watts), (5, nursery)], 4, 40)
+  tab = open_saved(patient_bakery(fit: [("Loft", watts), ("Nursery", nursery)], water: 40))
   tab.click("Hand over")
   expect text(tab, ".outcome h2") == "Balanced" and last_room(tab) == "{air} | Warm"
   expect text(tab, ".outcome .wrong-radiator") == note
@@ -74,8 +71,7 @@ test "a radiator that's too big or needless is named, and the job is still balan
 
 test "every wrong radiator is named, in the order of the rooms" {
   set_time_limit(2m)
-  tab = open_tab("/")
-  refit_the_bakery_patiently(tab, [(7, 8000), (1, 3000)], 4, 40)
+  tab = open_saved(patient_bakery(fit: [("Loft", 8000), ("Dining room", 3000)], water: 40))
   tab.click("Hand over")
   expect text(tab, ".outcome .wrong-radiator")
     == "The dining room's radiator was big enough. Balancing would have done. | "
@@ -83,8 +79,7 @@ test "every wrong radiator is named, in the order of the rooms" {
 }
 
 test "no radiator makes up for the cottage bedroom's lack of water" {
-  tab = open_tab("/")
-  set_patiently(tab, :cottage, [(3, 8000)], [], 41)
+  tab = open_saved(patient_work(:cottage, fit: [("Bedroom", 8000)], water: 41))
   tab.click("Hand over")
   expect last_room(tab) == "17.9° | Short of water"
   expect text(tab, ".outcome .wrong-radiator")
@@ -93,8 +88,9 @@ test "no radiator makes up for the cottage bedroom's lack of water" {
 
 test "a needless radiator lowers the expert's water, and not the goal" {
   set_time_limit(2m)
-  tab = open_tab("/")
-  set_patiently(tab, :cottage, [(3, 4000)], [4, 3, 2, 5], 41)
+  tab = open_saved(
+    patient_work(:cottage, fit: [("Bedroom", 4000)], notches: [4, 3, 2, 5], water: 41)
+  )
   tab.click("Hand over")
   expect last_room(tab) == "20.1° | Warm"
   expect text(tab, ".outcome h2, .entry:last-child .bar") == "Balanced | 39°"

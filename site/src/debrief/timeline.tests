@@ -1,4 +1,5 @@
 import test_tabs { css, open_tab, wait }
+import ../saves { open_saved_text }
 import ../steps { click_times, cells, settle, text, throttle, visit_house }
 
 with test_tabs
@@ -118,15 +119,11 @@ test "a mark can be taken back until a debrief has shown it, and not after" {
 }
 
 test "work from before hand-overs were saved keeps its adjustments and marks" {
-  tab = open_tab("/")
-  tab.store(
-    :local,
-    "progress",
+  tab = open_saved_text(
     `{"address":"cottage","call_out_number":1,"records":[["cottage",{"moves":[{"turn":[0,7]},`
       + `{"turn":[0,6]},{"turn":[0,5]},{"turn":[0,4]},{"turn":[0,3]},{"turn":[1,7]},`
-      + `{"set_water":41},{"wait":44}],"award":"balanced"}]]}`,
+      + `{"set_water":41},{"wait":44}],"award":"balanced"}]]}`
   )
-  tab.reload()
   expect text(tab, ".medal") == "✓"
   tab.click("Hand over")
   expect cells(tab, ".timeline", 1)

@@ -1,7 +1,7 @@
 import ./call_out
 import ./catalog
 import ./progress
-import ./samples { AnyHouse, AnySize }
+import ./samples { AnyHouse, AnySize, bakery_valves, loft }
 import ./thermometers { Side, Spot }
 
 fn follow(edit job: Job, step: Advice) {
@@ -96,16 +96,12 @@ test "a cold room isn't throttled, even when it takes the most water for its nee
 }
 
 test "a loft that's held back is opened before the water is touched, and that leads to a star" {
-  sample = AnyHouse {
-    address: :bakery,
-    number: 1,
-    notches: [4, 5, 7, 3, 4, 4, 3, each(1, 2), 0],
-    water: each(34, 40, 44),
-  }
+  var sample = AnyHouse { address: :bakery, number: 1, notches: [0; 9], water: each(34, 40, 44) }
+  for room, notch in bakery_valves(loft_notch: each(1, 2)) { sample.notches[room] = notch }
 
   var job = Job(sample.visit())
   follow(edit job, :measure(0))
-  expect next_step(job) == :open(7)
+  expect next_step(job) == :open(loft)
   expect_good_advice(sample)
 }
 

@@ -1,5 +1,5 @@
 import ./expert
-import ./samples { AnyHouse, flat, flat_with_small_radiator }
+import ./samples { AnyHouse, bakery_valves, flat, flat_with_small_radiator, loft }
 import ./visits
 
 test "rooms get less water the farther they are along a shared pipe" {
@@ -178,8 +178,8 @@ test "a cold loft is held back if it's open, and reads over half a degree under 
     (2, 60, 203, 217, false),
   )
   home = visits.bakery().home
-  settings = Settings { notches: [4, 5, 7, 3, 4, 4, 3, notch], water }
-  expect room.tenths(home.settled_air(7, home.flow(settings.notches), water)) == own
-  expect room.tenths(home.fair_air(7, water)) == fair
-  expect home.held_back_rooms(settings).has(7) == is_held_back
+  settings = Settings { notches: bakery_valves(loft_notch: notch), water }
+  expect room.tenths(home.settled_air(loft, home.flow(settings.notches), water)) == own
+  expect room.tenths(home.fair_air(loft, water)) == fair
+  expect home.held_back_rooms(settings).has(loft) == is_held_back
 }

@@ -1,6 +1,7 @@
+import ./expert
 import ./house { Settings }
 import ./room
-import ./expert
+import ./samples { bakery_valves, loft, nursery }
 
 // Makes each change in a settled house, so that none is marked.
 fn patient_job(take visit: Visit, fittings: [(Int, Int)], settings: Settings) -> Job {
@@ -14,8 +15,8 @@ fn patient_job(take visit: Visit, fittings: [(Int, Int)], settings: Settings) ->
   job
 }
 
-fn bakery_job(fittings: [(Int, Int)], loft: Int, water: Int) -> Job {
-  settings = Settings { notches: [4, 5, 7, 3, 4, 4, 3, loft], water }
+fn bakery_job(fittings: [(Int, Int)], loft_notch: Int, water: Int) -> Job {
+  settings = Settings { notches: bakery_valves(loft_notch), water }
   patient_job(visits.bakery(), fittings, settings)
 }
 

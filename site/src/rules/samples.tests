@@ -15,6 +15,15 @@ pub fn AnyHouse.visit(self) -> Visit {
   visit
 }
 
+// Two of the bakery's rooms.
+pub const nursery = 5
+pub const loft = 7
+
+// The expert's valves at the bakery, from the kitchen to the loft, whose own can be set otherwise.
+pub fn bakery_valves(loft_notch: Notch = 4) -> List<Notch> { [4, 5, 7, 3, 4, 4, 3, loft_notch] }
+
+expect bakery_valves() == visits.bakery().expert.notches
+
 // A position in the list of sizes that a room is offered. It wraps round in a shorter list.
 pub type AnySize = Int where 0 <= it <= 15
 
