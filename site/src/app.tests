@@ -5,7 +5,10 @@ import test_tabs { css, open_tab, wait }
 import ./rules/progress { Progress, Record }
 import ./rules/samples { bakery_valves }
 import ./saves { open_saved, open_saved_text, overwrite_save, patient_bakery, read_save }
-import ./steps { cells, click_times, clip, rush_the_cottage, settle, text, throttle, visit_house }
+import ./steps {
+  cells, click_times, clip, row, rush_the_cottage, settle, text, throttle, visit_house,
+  wait_three_steps,
+}
 
 with test_tabs
 
@@ -27,17 +30,17 @@ test "a job that's half done survives a reload, and a visit to another house" {
 
   tab.reload()
   expect tab.screen() == before
-  visit_house(tab, 3)
+  visit_house(tab, :bakery)
   expect tab.count(css(".room")) == 8 and text(tab, ".elapsed") == "0 h 00 min"
-  visit_house(tab, 1)
+  visit_house(tab, :cottage)
   expect tab.screen() == before
 }
 
 test "a wait doesn't follow the trainee to another house" {
   tab = open_tab("/")
   tab.click("1 hour")
-  wait(130ms)
-  visit_house(tab, 2)
+  wait_three_steps()
+  visit_house(tab, :alder_road)
   wait(5s)
   expect text(tab, ".elapsed") == "0 h 00 min"
 }
@@ -101,8 +104,8 @@ test "a cold house earns nothing" {
 
 test "the bakery is balanced although its loft is cold, and the radiator gets the blame" {
   tab = open_tab("/")
-  visit_house(tab, 3)
-  steps.balance_the_bakery(tab)
+  visit_house(tab, :bakery)
+  steps.rush_the_bakery(tab)
   click_times(tab, "Cooler water", 4)
   tab.click("Hand over")
   expect text(tab, ".outcome h2") == "Balanced"
@@ -114,17 +117,16 @@ test "the bakery is balanced although its loft is cold, and the radiator gets th
 
 test "the survey shows that the loft's radiator can't cover its loss" {
   tab = open_tab("/")
-  visit_house(tab, 3)
+  visit_house(tab, :bakery)
   tab.click("Survey")
-  expect text(tab, ".survey tbody tr:nth-child(8) > *")
-    == "Loft | 780 W | 727 W | 2 m of standard pipe"
+  expect row(tab, ".survey", "Loft") == "Loft | 780 W | 727 W | 2 m of standard pipe"
   tab.click("Close")
   expect tab.count(css(".survey")) == 0
 }
 
 test "the survey shows which radiator is new, and what it gives" {
   tab = open_tab("/")
-  visit_house(tab, 3)
+  visit_house(tab, :bakery)
   steps.fit(tab, "Loft", "3500 W")
   tab.click("Survey")
   expect cells(tab, ".survey", 1).ends_with("| Nursery | Study | Loft (new 3500 W radiator)")
@@ -135,7 +137,7 @@ test "the survey shows which radiator is new, and what it gives" {
 
 test "a call-out stays the same house until a new one is asked for" {
   tab = open_tab("/")
-  visit_house(tab, 4)
+  visit_house(tab, :call_out)
   first = text(tab, ".climate")
   tab.click("New house")
   second = text(tab, ".climate")
@@ -153,7 +155,7 @@ test "two tabs work on the same job" {
   (first, second) = (open_tab("/"), open_tab("/"))
   throttle(first, "Kitchen", 2)
   first.click("1 hour")
-  wait(130ms)
+  wait_three_steps()
   throttle(second, "Kitchen", 1)
   wait(5s)
   expect text(first, ".elapsed, .notch") == "0 h 15 min | Valve 8 | Valve 5 | Valve 8 | Valve 8"
@@ -164,9 +166,9 @@ test "the page works when nothing can be saved" {
   tab = open_tab("/")
   tab.set_storage_full(true)
   throttle(tab, "Kitchen", 2)
-  visit_house(tab, 2)
+  visit_house(tab, :alder_road)
   expect tab.count(css(".room")) == 6
-  visit_house(tab, 1)
+  visit_house(tab, :cottage)
   expect text(tab, ".notch") == "Valve 8 | Valve 6 | Valve 8 | Valve 8"
 }
 
@@ -180,7 +182,7 @@ test "the largest house and its debrief fit a phone" {
   set_time_limit(2m)
   tab = open_tab("/")
   tab.resize(360, 740)
-  visit_house(tab, 3)
+  visit_house(tab, :bakery)
   clip(tab, "Loft flow")
   clip(tab, "Loft return")
   expect not tab.overflows_horizontally(css("html"))
@@ -230,13 +232,13 @@ test "a mark costs the star even after a long wait and a reload, until the job i
 
 test "agreeing to start the cottage over doesn't wipe the house that another tab has gone to" {
   (first, second) = (open_tab("/"), open_tab("/"))
-  for number in [2, 1] {
-    visit_house(first, number)
+  for address in [Address.alder_road, :cottage] {
+    visit_house(first, address)
     throttle(first, "Kitchen", 3)
   }
 
   first.click("Start over")
-  visit_house(second, 2)
+  visit_house(second, :alder_road)
   wait(1s)
   if first.is_visible("Discard") { first.click("Discard") }
   expect text(second, "[aria-label=Kitchen] .notch") == "Valve 5"
@@ -265,7 +267,7 @@ test "time alone is work, which counts once, and goes with a yes" {
 
   // A thermometer is clipped on while the clock runs.
   tab.click("1 hour")
-  wait(130ms)
+  wait_three_steps()
   clip(tab, "Kitchen flow")
   wait(1s)
   tab.reload()
@@ -329,7 +331,7 @@ test "a starred job can beat the expert's water" {
 test "a rushed bakery earns the tick, and leads on to the first call-out with no question" {
   set_time_limit(2m)
   tab = open_tab("/")
-  visit_house(tab, 3)
+  visit_house(tab, :bakery)
   for room, name in tab.texts(css(".room h3")) { throttle(tab, name, 8 - bakery_valves()[room]) }
   click_times(tab, "Cooler water", 4)
   tab.click("Hand over")
@@ -369,7 +371,7 @@ test "an earlier build's work and awards open as they were, with the time that b
 test "work and time are saved in the words that an earlier build reads" {
   // Going to the cottage and back makes two more revisions.
   tab = open_saved_text(earlier_progress.replace("7", "5"))
-  for number in [1, 3] { visit_house(tab, number) }
+  for address in [Address.cottage, :bakery] { visit_house(tab, address) }
   tab.click("1 hour")
   wait(1s)
   expect read_save(tab) == earlier_progress
@@ -383,6 +385,6 @@ test "with the storage full, the page says so, and keeps the work and its time t
   tab.click("15 min")
   wait(1s)
   expect tab.is_visible("Your changes couldn't be saved on this device.")
-  for number in [2, 1] { visit_house(tab, number) }
+  for address in [Address.alder_road, :cottage] { visit_house(tab, address) }
   expect text(tab, ".elapsed, [aria-label=Kitchen] .notch") == "0 h 15 min | Valve 7"
 }

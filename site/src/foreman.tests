@@ -20,7 +20,7 @@ test "the foreman walks a newcomer through the cottage" {
 
 test "in later houses he keeps quiet until he's asked" {
   tab = open_tab("/")
-  visit_house(tab, 2)
+  visit_house(tab, :alder_road)
   expect text(tab, ".tip") == "The foreman is in the van if you need him."
   tab.click("Tips")
   expect text(tab, ".tip").contains("buttons in the living room")

@@ -1,9 +1,9 @@
 import json
 import test_tabs { BrowserTab, css, open_tab, wait }
 import ./rules/call_out
-import ./rules/progress { Progress }
+import ./rules/progress { Address, Progress }
 import ./saves { overwrite_save, read_save }
-import ./steps { click_times, text, throttle, visit_house }
+import ./steps { click_times, set_houses, text, throttle, visit_house }
 
 with test_tabs
 
@@ -13,8 +13,8 @@ type Meddling = turn_valve | let_time_pass | go_elsewhere | work_elsewhere | tak
 test "a yes discards nothing but time that another tab has added since the question was asked" {
   (button, meddling) = (each("Start over", "New house"), each(Meddling.all))
   (asking, other) = (open_tab("/"), open_tab("/"))
-  for number in [1, 4] {
-    visit_house(asking, number)
+  for address in [Address.cottage, :call_out] {
+    visit_house(asking, address)
     throttle(asking, "Kitchen", 1)
   }
 
@@ -23,9 +23,9 @@ test "a yes discards nothing but time that another tab has added since the quest
   match meddling {
     :turn_valve => throttle(other, "Kitchen", 1)
     :let_time_pass => other.click("15 min")
-    :go_elsewhere => visit_house(other, 1)
+    :go_elsewhere => visit_house(other, :cottage)
     :work_elsewhere => {
-      visit_house(other, 2)
+      visit_house(other, :alder_road)
       throttle(other, "Kitchen", 1)
     }
     :take_new_house => {
@@ -39,7 +39,7 @@ test "a yes discards nothing but time that another tab has added since the quest
   if meddling == :let_time_pass {
     asking.click("Discard")
     expect text(other, ".elapsed, [aria-label=Kitchen] .notch") == "0 h 00 min | Valve 8"
-    visit_house(other, 1)
+    visit_house(other, :cottage)
     expect text(other, "[aria-label=Kitchen] .notch") == "Valve 7"
   } else {
     saved = read_save(other)
@@ -55,7 +55,7 @@ test "a yes discards nothing but time that another tab has added since the quest
 
 fn hand_over_a_balanced_call_out(tab: BrowserTab) {
   visit = call_out.visit(1)
-  visit_house(tab, 4)
+  visit_house(tab, :call_out)
   for index, room in visit.home.rooms { throttle(tab, room.name, 8 - visit.expert.notches[index]) }
   click_times(tab, "Cooler water", 3)
   tab.click("Hand over")
@@ -92,7 +92,7 @@ test "a new house asks first, even if an award is all that would go" {
 
 test "handing over an untouched house leaves no work to discard" {
   tab = open_tab("/")
-  visit_house(tab, 4)
+  visit_house(tab, :call_out)
   steps.look_at_debrief(tab)
   expect tab.is_disabled("Start over")
   tab.click("New house")
@@ -101,7 +101,7 @@ test "handing over an untouched house leaves no work to discard" {
 
 test "the conditions for two stars don't give away which houses have an undersized radiator" {
   tab = open_tab("/")
-  visit_house(tab, each(1, 2, 3, 4))
+  visit_house(tab, each(Address.all))
   expect text(tab, ".refitting")
     == "Replacing a radiator that was big enough costs the star. For two stars, earn the star and "
       + "replace any undersized one. The new one has to meet the goal, and be no more than "
@@ -110,17 +110,17 @@ test "the conditions for two stars don't give away which houses have an undersiz
 
 test "a call-out's card begins with its number, and a set house's has none" {
   tab = open_tab("/")
-  visit_house(tab, 4)
+  visit_house(tab, :call_out)
   expect text(tab, ".job-card").starts_with("Call-out 1")
   tab.click("New house")
   expect text(tab, ".job-card h2") == "Call-out 2"
-  visit_house(tab, each(1, 2, 3))
+  visit_house(tab, each(set_houses))
   expect text(tab, ".job-card").starts_with("“")
 }
 
 test "the number stays with the house on screen when another tab takes a new one" {
   tab = open_tab("/")
-  visit_house(tab, 4)
+  visit_house(tab, :call_out)
 
   // A tab that's frozen doesn't hear of the change, and only finds it at its next save.
   is_heard = each(true, false)

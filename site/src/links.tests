@@ -2,7 +2,7 @@ import test_tabs { BrowserTab, css, open_blank_tab, open_tab, wait }
 import ./copier { Copier }
 import ./rules/progress { Progress, Record }
 import ./saves { open_saved }
-import ./steps { text, throttle, visit_house }
+import ./steps { set_houses, text, throttle, visit_house, wait_three_steps }
 
 with test_tabs
 
@@ -38,7 +38,7 @@ test "a link to the call-out that he has carries on where he was" {
   tab.click("15 min")
   wait(1s)
   expect copy_link(tab) == "/?call-out=37"
-  visit_house(tab, 1)
+  visit_house(tab, :cottage)
   tab.visit("/?call-out=37")
   expect heading(tab) == "Call-out 37" and not tab.is_visible("Discard")
   expect text(tab, ".elapsed, [aria-label=Kitchen] .notch") == "0 h 15 min | Valve 6"
@@ -52,7 +52,7 @@ test "a link acts once" {
   expect copy_link(tab) == "/?call-out=38"
   tab.reload()
   expect heading(tab) == "Call-out 38" and tab.count(css(".room")) == 7
-  visit_house(tab, 3)
+  visit_house(tab, :bakery)
   tab.reload()
   expect selected(tab) == "The Old Bakery" and heading(tab) == ""
 }
@@ -75,11 +75,11 @@ test "the last call-out is followed by the first" {
 
 test "a link leaves the set houses' work alone, and replaces an untouched call-out unasked" {
   tab = open_tab("/?call-out=12")
-  visit_house(tab, 1)
+  visit_house(tab, :cottage)
   throttle(tab, "Kitchen", 2)
   tab.visit("/?call-out=37")
   expect heading(tab) == "Call-out 37"
-  visit_house(tab, 1)
+  visit_house(tab, :cottage)
   expect text(tab, "[aria-label=Kitchen] .notch") == "Valve 6"
 }
 
@@ -109,7 +109,7 @@ test "without a yes, a link changes nothing and doesn't ask again" {
   if each(true, false) { tab.click("Cancel") } else { tab.reload() }
   expect selected(tab) == "Wren Cottage" and not tab.is_visible("Discard")
   tab.reload()
-  visit_house(tab, 4)
+  visit_house(tab, :call_out)
   expect heading(tab) == "Call-out 12"
   expect text(tab, ".medal") == medal and tab.texts(css(".notch"))[0] == valve
 }
@@ -118,7 +118,7 @@ test "a link's question is withdrawn if another tab changes anything" {
   asking = open_saved(with_call_out_12(some_work), address: "/?call-out=37")
   other = open_tab("/")
   expect asking.is_visible("Discard")
-  visit_house(other, 4)
+  visit_house(other, :call_out)
   throttle(other, "Kitchen", 1)
   expect not asking.is_visible("Discard") and heading(asking) == "Call-out 12"
   expect text(asking, ".masthead, .workbench") == text(other, ".masthead, .workbench")
@@ -143,9 +143,9 @@ const no_such_call_out = "There's no call-out with that number. They run from 1 
 test "a bad link opens the cottage and says so, until he chooses another house" {
   tab = open_tab("/?call-out=" + each("0", "10000", "-3", "3.5", "abc", "", "+3", "3%20", "%ff"))
   expect selected(tab) == "Wren Cottage" and tab.is_visible(no_such_call_out)
-  visit_house(tab, 4)
+  visit_house(tab, :call_out)
   expect heading(tab) == "Call-out 1" and not tab.is_visible(no_such_call_out)
-  visit_house(tab, 1)
+  visit_house(tab, :cottage)
   expect not tab.is_visible(no_such_call_out)
 }
 
@@ -167,7 +167,7 @@ test "a bad link opens the work that he had, and its words go at a reload or a n
   expect heading(tab) == "Call-out 37" and text(tab, "[aria-label=Kitchen] .notch") == "Valve 6"
 
   // None of these changes the house.
-  visit_house(tab, 4)
+  visit_house(tab, :call_out)
   throttle(other, "Kitchen", 1)
   tab.click("Start over")
   tab.click("Discard")
@@ -176,7 +176,7 @@ test "a bad link opens the work that he had, and its words go at a reload or a n
   match each(1, 2, 3) {
     1 => tab.reload()
     2 => tab.click("New house")
-    else => visit_house(other, 2)
+    else => visit_house(other, :alder_road)
   }
 
   expect not tab.is_visible(no_such_call_out)
@@ -190,12 +190,12 @@ test "an address with no link isn't a bad link, and is left as it is" {
 
 test "only a call-out has a link, which opens the same house in another browser" {
   tab = open_tab(each("/", "/?from=mail#top"))
-  for number in 1..=3 {
-    visit_house(tab, number)
+  for address in set_houses {
+    visit_house(tab, address)
     expect not tab.is_visible("Copy link")
   }
 
-  visit_house(tab, 4)
+  visit_house(tab, :call_out)
   as_found = text(tab, ".app")
   throttle(tab, "Kitchen", 2)
   link = copy_link(tab)
@@ -237,7 +237,7 @@ test "a link that won't copy is shown, until the house changes" with Copier = Re
 test "a link to the call-out that's on screen doesn't stop another tab's clock" {
   first = open_tab("/?call-out=37")
   first.click("1 hour")
-  wait(130ms)
+  wait_three_steps()
   second = open_tab("/?call-out=37")
   wait(1s)
   expect text(first, ".elapsed") == "1 h 00 min" and first.screen() == second.screen()
@@ -248,7 +248,7 @@ fn start_a_long_wait() -> BrowserTab {
   tab = open_tab("/?call-out=37")
   throttle(tab, "Kitchen", 7)
   tab.click("Until settled")
-  wait(130ms)
+  wait_three_steps()
   tab
 }
 
@@ -299,7 +299,7 @@ test "a link whose question is withdrawn says so, until a reload or the next cha
     throttle(first, "Kitchen", 1)
     expect text(second, "[aria-label=Kitchen] .notch, .job-card h2") == "Valve 6 | Call-out 37"
   } else {
-    visit_house(first, 1)
+    visit_house(first, :cottage)
     expect selected(second) == "Wren Cottage"
   }
 
@@ -314,8 +314,8 @@ test "a link whose question is withdrawn says so, until a reload or the next cha
   expect second.is_visible(not_opened)
 
   match each(1, 2, 3) {
-    1 => visit_house(second, 3)
-    2 => visit_house(first, 3)
+    1 => visit_house(second, :bakery)
+    2 => visit_house(first, :bakery)
     else => second.reload()
   }
 

@@ -3,7 +3,7 @@ import test_tabs { BrowserTab, open_tab, wait }
 import ./rules/call_out
 import ./rules/progress { Progress }
 import ./saves { open_saved, overwrite_save, patient_work, read_save }
-import ./steps { Change, make, text, throttle }
+import ./steps { Change, make, text, throttle, wait_three_steps }
 
 with test_tabs
 
@@ -28,7 +28,7 @@ test "time in another tab withdraws no question, any change does, and a link nev
   ask(question, asking)
 
   other.click("1 hour")
-  wait(130ms)
+  wait_three_steps()
   expect asking.is_visible("Discard") and text(asking, ".elapsed") == "0 h 15 min"
 
   make(change, other)

@@ -1,7 +1,7 @@
 // A window has its own copy of the storage, and hears of another's writes a moment late. Here two
 // browsers play the windows, and the test carries the writes between them.
 import test_tabs { BrowserTab, open_blank_tab, open_tab, wait }
-import ./steps { Change, make, text, throttle, visit_house }
+import ./steps { Change, make, text, throttle, visit_house, wait_three_steps }
 
 with test_tabs
 
@@ -41,7 +41,7 @@ fn run_race(race: Race, timed: BrowserTab, changed: BrowserTab) {
   var change = written_since(earlier, changed)
   if race == :change_is_unheard { deliver(change, timed, is_heard: false) }
   before_step = all_stored(timed)
-  wait(40ms)
+  wait(steps.clock_step)
 
   var step = written_since(before_step, timed)
   if race == :change_lands_last {
@@ -59,13 +59,13 @@ test "a link opens its call-out as it's found, while another window's clock runs
   first = open_tab("/")
   throttle(first, "Bathroom", 6)
   first.click("Until settled")
-  wait(130ms)
+  wait_three_steps()
   second = second_window(first, "/?call-out=37")
   run_race(each(Race.step_lands_last, :change_is_unheard), first, second)
   for tab in [first, second] {
     expect text(tab, ".elapsed, .job-card h2") == "0 h 00 min | Call-out 37"
     expect tab.is_disabled("Start over")
-    visit_house(tab, 1)
+    visit_house(tab, :cottage)
     expect text(tab, ".elapsed, [aria-label=Bathroom] .notch") == "0 h 15 min | Valve 2"
   }
 }
@@ -77,7 +77,7 @@ test "no step of a clock undoes or adds to any change in another window" {
   first = open_tab("/?call-out=37")
   throttle(first, "Kitchen", each(0, 7))
   first.click("1 hour")
-  wait(130ms)
+  wait_three_steps()
   second = second_window(first, "/")
   make(each(Change.all), second)
   as_changed = shown(second)

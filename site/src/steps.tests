@@ -1,12 +1,18 @@
 // What a trainee does and reads, for the page tests.
-import test_tabs { BrowserTab, css, wait }
+import test_tabs { BrowserTab, css, in_row, wait }
+import ./rules/progress { Address }
+
+pub const set_houses = [Address.cottage, :alder_road, :bakery]
+
+// The real time in which a running clock moves on five minutes.
+pub const clock_step = 40ms
 
 pub fn click_times(tab: BrowserTab, label: Str, times: Int) {
   for _ in 0..times { tab.click(label) }
 }
 
-pub fn visit_house(tab: BrowserTab, number: Int) {
-  tab.click(css("[role=tab]:nth-child({number})"))
+pub fn visit_house(tab: BrowserTab, address: Address) {
+  tab.click(css("[role=tab]", showing: address.title))
 }
 
 pub fn throttle(tab: BrowserTab, room: Str, notches: Int) {
@@ -19,6 +25,9 @@ pub fn fit(tab: BrowserTab, room: Str, size: Str) {
   tab.click("Change radiator in the {room}")
   tab.click(css(".sizes .size", text: size))
 }
+
+// A running clock gets to 0 h 15 min, and is left partway to its next step.
+pub fn wait_three_steps() { wait(clock_step * 3 + 10ms) }
 
 pub fn settle(tab: BrowserTab) {
   tab.click("Until settled")
@@ -44,7 +53,7 @@ pub type Change =
 pub fn make(change: Change, tab: BrowserTab) {
   match change {
     :link => tab.visit("/?call-out=12")
-    :other_house => visit_house(tab, 2)
+    :other_house => visit_house(tab, :alder_road)
     :start_over => tab.click("Start over")
     :new_house => tab.click("New house")
     :valve => throttle(tab, "Bathroom", 1)
@@ -76,10 +85,15 @@ pub fn balance_the_cottage_patiently(tab: BrowserTab) {
 }
 
 // Leaves the bakery's valves so that 40° warms every room but the loft, without waiting at all.
-pub fn balance_the_bakery(tab: BrowserTab) {
+pub fn rush_the_bakery(tab: BrowserTab) {
   for name in ["Kitchen", "Bedroom", "Loft"] { throttle(tab, name, 4) }
   for name in ["Bathroom", "Study"] { throttle(tab, name, 5) }
   throttle(tab, "Dining room", 3)
+}
+
+// The row of a table that begins with this room.
+pub fn row(tab: BrowserTab, table: Str, room: Str) -> Text {
+  tab.texts(in_row(room, css("{table} tbody tr > *"))).join(" | ")
 }
 
 // One column of a table, counting from 1.

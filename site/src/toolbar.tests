@@ -1,5 +1,5 @@
 import test_tabs { BrowserTab, css, open_tab, wait }
-import ./steps { click_times, settle, text, throttle }
+import ./steps { click_times, settle, text, throttle, wait_three_steps }
 
 with test_tabs
 
@@ -33,7 +33,7 @@ test "touching a control stops the clock" {
   control = each("Cooler water", "Close the Kitchen valve a notch")
   tab = open_tab("/")
   tab.click("1 hour")
-  wait(130ms)
+  wait_three_steps()
   tab.click(control)
   wait(10s)
   expect text(tab, ".elapsed") == "0 h 15 min"
@@ -65,7 +65,7 @@ test "turning up the heat pump warms the bedroom, and roasts the rest" {
 
 test "each press moves its own valve by one notch, and nothing else" {
   tab = open_tab("/")
-  steps.visit_house(tab, 2)
+  steps.visit_house(tab, :alder_road)
   var notches = [8, 7, 1, 8, 0, 8]
   for room, name in tab.texts(css(".room h3")) {
     for (verb, step) in [("Open", 1), ("Close", -1), ("Close", -1), ("Open", 1)] {
@@ -85,7 +85,7 @@ test "in a narrow window, Shift+Tab doesn't leave the nursery's valve under the 
   set_time_limit(2m)
   tab = open_tab("/")
   tab.resize(600, 700)
-  steps.visit_house(tab, 3)
+  steps.visit_house(tab, :bakery)
   tab.focus("Thermometer on the Loft return pipe")
   for _ in 0..10 { tab.press("shift+tab") }
   expect tab.is_focused("Close the Nursery valve a notch")
@@ -97,7 +97,7 @@ test "in a window of any shape, the toolbar covers no control that the keyboard 
   (width, height) = each((320, 570), (390, 740), (730, 400), (1000, 500), (1400, 450))
   tab = open_tab("/")
   tab.resize(width, height)
-  steps.visit_house(tab, 3)
+  steps.visit_house(tab, :bakery)
   tab.focus("Survey")
   tab.press("shift+tab")
   while not tab.is_focused("Hand over") {

@@ -1,7 +1,9 @@
-import test_tabs { css, open_tab, wait }
+import test_tabs { css, in_row, open_tab, wait }
 import ../rules/samples { AnyHouse }
 import ../saves { open_saved, patient_bakery }
-import ../steps { click_times, cells, rush_the_cottage, settle, text, throttle, visit_house }
+import ../steps {
+  cells, click_times, row, rush_the_cottage, settle, text, throttle, visit_house, wait_three_steps,
+}
 
 with test_tabs
 
@@ -60,8 +62,7 @@ test "a closed valve passes nothing, and no water is hot enough" {
   throttle(tab, "Kitchen", 8)
   tab.click("Hand over")
   expect text(tab, ".figure, .own .bar") == "None | over 60°"
-  expect text(tab, ".room-table tbody tr:nth-child(2) > *")
-    == "Kitchen | 0 | 0 L/h | 8.5° | 20° | Left shut off"
+  expect row(tab, ".room-table", "Kitchen") == "Kitchen | 0 | 0 L/h | 8.5° | 20° | Left shut off"
 }
 
 test "a valve that's barely open can leave no water hot enough, too" {
@@ -74,7 +75,7 @@ test "a valve that's barely open can leave no water hot enough, too" {
 test "handing over stops the clock, and Escape goes back to the job" {
   tab = open_tab("/")
   tab.click("1 hour")
-  wait(130ms)
+  wait_three_steps()
   tab.click("Hand over")
   wait(5s)
   tab.press("escape")
@@ -84,8 +85,8 @@ test "handing over stops the clock, and Escape goes back to the job" {
 
 test "with water above the goal, the bakery's cold loft doesn't make it a cold house" {
   tab = open_tab("/")
-  visit_house(tab, 3)
-  steps.balance_the_bakery(tab)
+  visit_house(tab, :bakery)
+  steps.rush_the_bakery(tab)
   tab.click("Hand over")
   expect text(tab, ".outcome h2") == "Warm, but running hot"
   expect cells(tab, ".room-table", 6) == "Warm | ".repeat(7) + "Radiator too small, not your fault"
@@ -93,7 +94,7 @@ test "with water above the goal, the bakery's cold loft doesn't make it a cold h
 
 test "of the bakery's three cold rooms, the loft isn't counted against the trainee" {
   tab = open_tab("/")
-  visit_house(tab, 3)
+  visit_house(tab, :bakery)
   expect text(tab, ".cold h3") == "Living room | Nursery | Loft"
   tab.click("Hand over")
   expect text(tab, ".outcome p").starts_with("2 rooms will settle needlessly cold.")
@@ -103,7 +104,7 @@ test "of the bakery's three cold rooms, the loft isn't counted against the train
 
 test "water that no balance could work with is blamed, and the valves only where they're wrong" {
   tab = open_tab("/")
-  visit_house(tab, 2)
+  visit_house(tab, :alder_road)
   click_times(tab, "Cooler water", 24)
   tab.click("Hand over")
   expect cells(tab, ".room-table", 5) == "20° | 21° | 21° | 22° | 20° | 19°"
@@ -114,8 +115,8 @@ test "water that no balance could work with is blamed, and the valves only where
 
 test "shutting the undersized loft fails at any water, so there's no lowest water to show" {
   tab = open_tab("/")
-  visit_house(tab, 3)
-  steps.balance_the_bakery(tab)
+  visit_house(tab, :bakery)
+  steps.rush_the_bakery(tab)
   throttle(tab, "Loft", 4)
   tab.click("Hand over")
   expect text(tab, ".outcome h2") == "Someone will be cold tonight"
@@ -190,14 +191,14 @@ test "the longest findings aren't cut off on a phone" {
   set_time_limit(2m)
   tab = open_tab("/")
   tab.resize(360, 740)
-  visit_house(tab, 3)
+  visit_house(tab, :bakery)
   click_times(tab, "Cooler water", 6)
   tab.click("Hand over")
   section = tab.bounding_box(css(".room-table"))
-  for (row, words) in [(3, "and water too cool"), (8, "not your fault")] {
-    selector = ".room-table tbody tr:nth-child({row}) .status"
-    expect text(tab, selector).ends_with(words)
-    finding = tab.bounding_box(css(selector))
+  for (room, words) in [("Living room", "and water too cool"), ("Loft", "not your fault")] {
+    status = in_row(room, css(".status"))
+    expect tab.texts(status).join(" | ").ends_with(words)
+    finding = tab.bounding_box(status)
     expect finding.x + finding.width <= section.x + section.width
   }
 }
@@ -208,7 +209,7 @@ test "a room that's held back as it's found isn't put down to his valves" {
   expect text(tab, ".outcome .held-back")
     == "The living room's radiator is too small, which isn't your fault. "
       + "But as the valves stand it settles at 17.1°, where a fair share of water gives 17.8°."
-  expect tab.texts(test_tabs.in_row("Guest room", css(".status"))) == ["Short of water"]
+  expect tab.texts(in_row("Guest room", css(".status"))) == ["Short of water"]
   expect text(tab, ".own .bar") == "45°"
     and text(tab, ".own .use").ends_with("with a room held back")
 }

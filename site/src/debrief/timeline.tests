@@ -1,6 +1,7 @@
 import test_tabs { css, open_tab, wait }
+import ../rules/progress { Address }
 import ../saves { open_saved_text }
-import ../steps { click_times, cells, settle, text, throttle, visit_house }
+import ../steps { cells, click_times, settle, text, throttle, visit_house }
 
 with test_tabs
 
@@ -73,7 +74,7 @@ test "handing over ends an adjustment, however he comes back to the job" {
   first.click("Hand over")
   if way == :reload { first.reload() } else { first.click("Back to the valves") }
   if way == :another_house {
-    for number in [2, 1] { visit_house(first, number) }
+    for address in [Address.alder_road, :cottage] { visit_house(first, address) }
   }
 
   tab = match way {

@@ -1,8 +1,9 @@
 import ./call_out
+import ./samples { loft }
 import ./visits
 
 test "the loft is offered its original, and every size from 2000 W up" {
-  expect on_offer(visits.bakery().home.rooms[7])
+  expect on_offer(visits.bakery().home.rooms[loft])
     == [1700, 2000, 2500, 3000, 3500, 4000, 4500, 5000, 5500, 6000, 6500, 7000, 7500, 8000]
 }
 
@@ -20,6 +21,6 @@ test "an original that's a catalog size is offered once, and nothing is under 10
 }
 
 test "with water at 40°, the loft needs 2500 W just to cover its loss of 780 W" {
-  loft = visits.bakery().home.rooms[7]
-  expect [1700, 2500, 3000].map(it => loft.with_radiator(it).most_watts_at(40)) == [550, 809, 971]
+  heated = visits.bakery().home.rooms[loft]
+  expect [1700, 2500, 3000].map(it => heated.with_radiator(it).most_watts_at(40)) == [550, 809, 971]
 }

@@ -1,3 +1,5 @@
+import ./samples { loft }
+
 test "a job that's rebuilt from its diary is the same job" (moves: List<Move>) {
   set_time_limit(2m)
   var job = Job(visits.cottage())
@@ -18,15 +20,15 @@ test "waits are joined, up to the longest that can be written" {
 
 test "a fitting is saved, and a size or a room that isn't on offer is ignored" {
   (room, watts, fitted) = each(
-    (7, 3500, 3500),
-    (7, 1500, 1700),
-    (7, 3200, 1700),
-    (7, 8500, 1700),
-    (7, -500, 1700),
+    (loft, 3500, 3500),
+    (loft, 1500, 1700),
+    (loft, 3200, 1700),
+    (loft, 8500, 1700),
+    (loft, -500, 1700),
     (8, 3500, 1700),
   )
   saved = json.encode<List<Move>>([:fit(room, watts)])
   job = replay(visits.bakery(), json.decode<List<Move>>(saved))
-  expect job.visit.home.rooms[7].catalog_watts == fitted
+  expect job.visit.home.rooms[loft].catalog_watts == fitted
   expect job.adjustments.is_empty() == (fitted == 1700)
 }

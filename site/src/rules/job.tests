@@ -1,5 +1,5 @@
 import ./catalog
-import ./samples { AnyHouse, AnySize }
+import ./samples { AnyHouse, AnySize, loft }
 import ./thermometers { Side }
 
 // This wraps round in a smaller house.
@@ -193,25 +193,25 @@ test "however little a valve changed, going straight on to another is too early"
 }
 
 test "fitting moves no reading, flow or goal, and two fittings with no wait are one adjustment" {
-  var job = after(visits.bakery(), [:clip(7, :outlet), :wait(2)])
+  var job = after(visits.bakery(), [:clip(loft, :outlet), :wait(2)])
   before = copy job
-  job.fit_radiator(7, 3000)
-  job.fit_radiator(7, 3500)
+  job.fit_radiator(loft, 3000)
+  job.fit_radiator(loft, 3500)
   expect (job.now, job.past, job.kit) == (before.now, before.past, before.kit)
   expect job.flow() == before.flow() and job.visit.goal() == 40
   expect not job.is_settled()
   expect job.adjustments
-    == [Adjustment { minute: 10, control: :radiator(7), from: 1700, to: 3500, was_early: false }]
+    == [Adjustment { minute: 10, control: :radiator(loft), from: 1700, to: 3500, was_early: false }]
 
-  job.fit_radiator(7, 1700)
+  job.fit_radiator(loft, 1700)
   expect job == before
 }
 
 test "a fitting is marked, and ended by a wait or a hand-over, as a turn of a valve is" {
   var job = after(visits.bakery(), [:turn(0, 4)])
-  job.fit_radiator(7, 3500)
+  job.fit_radiator(loft, 3500)
   if each(true, false) { job.wait_a_step() } else { job.hand_over() }
-  job.fit_radiator(7, 1700)
+  job.fit_radiator(loft, 1700)
   expect job.adjustments.map(it => (it.from, it.to)) == [(8, 4), (1700, 3500), (3500, 1700)]
   expect marks(job) == [false, true, true]
 }
@@ -219,7 +219,7 @@ test "a fitting is marked, and ended by a wait or a hand-over, as a turn of a va
 test "the expert's water follows the radiators, and the goal doesn't" {
   (watts, water) = each((1700, 39), (2500, 41), (3000, 40), (3500, 39))
   var job = Job(visits.bakery())
-  job.fit_radiator(7, watts)
+  job.fit_radiator(loft, watts)
   expect (job.visit.expert.water, job.visit.goal()) == (water, 40)
 }
 

@@ -32,22 +32,25 @@ test "the loft's radiator decides the bakery's award" {
     (4000, 4, 40, :two_stars),
     (4500, 4, 40, :tick),
   )
-  expect award_for(bakery_job([(7, watts)], notch, water)) == award
+  expect award_for(bakery_job([(loft, watts)], notch, water)) == award
 }
 
 test "a needless radiator costs the stars, but only while it's on the wall" {
-  expect award_for(bakery_job([(7, 3500), (5, 2500)], 4, 40)) == :tick
-  expect award_for(bakery_job([(7, 8000), (5, 2500), (7, 3500), (5, 1900)], 4, 40)) == :two_stars
+  expect award_for(bakery_job([(loft, 3500), (nursery, 2500)], 4, 40)) == :tick
+  expect award_for(
+    bakery_job([(loft, 8000), (nursery, 2500), (loft, 3500), (nursery, 1900)], 4, 40)
+  ) == :two_stars
 
+  bedroom = 3
   settings = Settings { notches: [4, 3, 2, 5], water: 41 }
-  expect award_for(patient_job(visits.cottage(), [(3, 4000)], settings)) == :tick
-  job = patient_job(visits.cottage(), [(3, 4000), (3, 3500)], settings)
+  expect award_for(patient_job(visits.cottage(), [(bedroom, 4000)], settings)) == :tick
+  job = patient_job(visits.cottage(), [(bedroom, 4000), (bedroom, 3500)], settings)
   expect award_for(job) == :one_star
-  expect room.tenths(job.visit.home.settled_air(3, job.flow(), 41)) == 195
+  expect room.tenths(job.visit.home.settled_air(bedroom, job.flow(), 41)) == 195
 }
 
 test "a mark costs both stars" {
-  var job = bakery_job([(7, 3500)], 4, 41)
+  var job = bakery_job([(loft, 3500)], 4, 41)
   job.set_water(40)
   expect award_for(job) == :tick
 }

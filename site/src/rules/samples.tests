@@ -15,7 +15,8 @@ pub fn AnyHouse.visit(self) -> Visit {
   visit
 }
 
-// Two of the bakery's rooms.
+// Some of the bakery's rooms.
+pub const kitchen = 0
 pub const nursery = 5
 pub const loft = 7
 

@@ -1,5 +1,6 @@
 import ./call_out
 import ./house { House }
+import ./samples { kitchen, loft, nursery }
 import ./valve { Notch }
 
 fn bakery_with(fittings: [(Int, Int)]) -> Visit {
@@ -10,7 +11,7 @@ fn bakery_with(fittings: [(Int, Int)]) -> Visit {
 }
 
 test "the right size is 3000 W for the loft, and 4500 W for the living room of call-out 37" {
-  expect right_size(visits.bakery(), 7) == 3000
+  expect right_size(visits.bakery(), loft) == 3000
   visit = call_out.visit(37)
   living = visit.home.rooms.find_where(it => it.name == "Living room") else panic("there is one")
   expect right_size(visit, living) == 4500
@@ -26,16 +27,16 @@ test "the loft can have from the right size up to 1000 W over it, or its origina
     (4500, :too_big),
     (8000, :too_big),
   )
-  wrong = wrong_radiators(bakery_with([(7, watts)]))
+  wrong = wrong_radiators(bakery_with([(loft, watts)]))
   expect wrong.first()?.mistake == mistake
-  expect wrong.all(it => (it.room, it.right_watts) == (7, 3000))
+  expect wrong.all(it => (it.room, it.right_watts) == (loft, 3000))
 }
 
 test "wrong radiators come in the order of the rooms, and not of fitting" {
-  expect wrong_radiators(bakery_with([(7, 4500), (5, 2500), (0, 3000)])) == [
-    WrongRadiator { room: 0, mistake: :needless, right_watts: 2500 },
-    WrongRadiator { room: 5, mistake: :needless, right_watts: 1900 },
-    WrongRadiator { room: 7, mistake: :too_big, right_watts: 3000 },
+  expect wrong_radiators(bakery_with([(loft, 4500), (nursery, 2500), (kitchen, 3000)])) == [
+    WrongRadiator { room: kitchen, mistake: :needless, right_watts: 2500 },
+    WrongRadiator { room: nursery, mistake: :needless, right_watts: 1900 },
+    WrongRadiator { room: loft, mistake: :too_big, right_watts: 3000 },
   ]
 }
 

@@ -1,3 +1,5 @@
+import ./samples { loft }
+
 test "as it's found, the cottage's bedroom is starved" {
   visit = visits.cottage()
   expect judge(visit, visit.as_found)
@@ -25,11 +27,11 @@ test "water that no balance could work with is blamed, and not the valves" {
 
 test "the cold loft doesn't spoil a success, unless it's shut off" {
   visit = visits.bakery()
-  expect judge(visit, visit.expert).findings[7] == :undersized
+  expect judge(visit, visit.expert).findings[loft] == :undersized
 
   var settings = copy visit.expert
-  settings.notches[7] = 0
-  expect judge(visit, settings).findings[7] == :shut_off
+  settings.notches[loft] = 0
+  expect judge(visit, settings).findings[loft] == :shut_off
   expect judge(visit, settings).outcome == :left_cold
 }
 

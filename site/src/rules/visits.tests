@@ -1,3 +1,5 @@
+import ./samples { loft }
+
 test "each house starts with a cold room, and balancing saves at least 8° over turning it up" {
   visit = each(cottage(), alder_road(), bakery())
   found = visit.home.flow(visit.as_found.notches)
@@ -19,9 +21,9 @@ test "only the bakery's loft has an undersized radiator" {
 
 test "the loft stays cold even with all of the water, and the goal doesn't rely on starving it" {
   visit = bakery()
-  loft = visit.home.rooms[7]
-  with_all = visit.home.settled_air(7, visit.home.flow([0, 0, 0, 0, 0, 0, 0, 8]), 45)
-  with_expert = visit.home.settled_air(7, visit.home.flow(visit.expert.notches), 45)
-  expect not loft.is_warm_at(with_all)
+  heated = visit.home.rooms[loft]
+  with_all = visit.home.settled_air(loft, visit.home.flow([0, 0, 0, 0, 0, 0, 0, 8]), 45)
+  with_expert = visit.home.settled_air(loft, visit.home.flow(visit.expert.notches), 45)
+  expect not heated.is_warm_at(with_all)
   expect with_all - with_expert < 1.0
 }

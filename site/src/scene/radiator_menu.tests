@@ -1,11 +1,11 @@
 import test_tabs { css, open_tab, wait }
-import ../steps { cells, fit, settle, text, throttle, visit_house }
+import ../steps { cells, fit, settle, text, throttle, visit_house, wait_three_steps }
 
 with test_tabs
 
 test "the menu has the room's loss, and what each size gives at the goal whatever the dial says" {
   tab = open_tab("/")
-  visit_house(tab, 3)
+  visit_house(tab, :bakery)
   expect tab.count(css(".refit")) == 8
   tab.click("Change radiator in the Loft")
   expect text(tab, ".loss")
@@ -20,7 +20,7 @@ test "the menu has the room's loss, and what each size gives at the goal whateve
 test "two fittings with no wait are one adjustment, which warms the loft only as time passes" {
   set_time_limit(2m)
   tab = open_tab("/")
-  visit_house(tab, 3)
+  visit_house(tab, :bakery)
   fit(tab, "Loft", "3000 W")
   fit(tab, "Loft", "3500 W")
   if each(false, true) { tab.reload() }
@@ -38,7 +38,7 @@ test "two fittings with no wait are one adjustment, which warms the loft only as
 
 test "going back to the original at once leaves no adjustment" {
   tab = open_tab("/")
-  visit_house(tab, 3)
+  visit_house(tab, :bakery)
   for size in ["3000 W", "3500 W", "1700 W, the original"] { fit(tab, "Loft", size) }
   expect text(tab, ".settling") == "Settled"
   tab.click("Hand over")
@@ -47,7 +47,7 @@ test "going back to the original at once leaves no adjustment" {
 
 test "a fitting straight after a turn of a valve is too early" {
   tab = open_tab("/")
-  visit_house(tab, 3)
+  visit_house(tab, :bakery)
   throttle(tab, "Kitchen", 1)
   fit(tab, "Loft", "3500 W")
   tab.click("Hand over")
@@ -63,7 +63,7 @@ test "choosing the radiator that's there leaves no work to discard" {
 test "a fitting stops the clock and reaches a second tab, and starting over takes it out" {
   (first, second) = (open_tab("/"), open_tab("/"))
   first.click("1 hour")
-  wait(130ms)
+  wait_three_steps()
   fit(first, "Bedroom", "5000 W")
   wait(5s)
   expect text(first, ".elapsed") == "0 h 15 min"
@@ -89,7 +89,7 @@ test "on a small phone, the menu stays on the screen and its last size can be ch
   set_time_limit(2m)
   tab = open_tab("/")
   tab.resize(320, 570)
-  visit_house(tab, 3)
+  visit_house(tab, :bakery)
   tab.click("Change radiator in the Loft")
   menu = tab.bounding_box(css(".sizes"))
   expect menu.x >= 0.0 and menu.x + menu.width <= 320.0
