@@ -1,7 +1,7 @@
 // Saved work for a page test to start from. These write the browser's storage, and press nothing.
 import json
 import test_tabs { BrowserTab, open_blank_tab }
-import ./rules/progress { Address, Progress }
+import ./rules/progress { Address, Progress, Record }
 import ./rules/samples { bakery_valves }
 import ./rules/valve { Notch }
 
@@ -57,3 +57,13 @@ pub fn patient_work(
 pub fn patient_bakery(fit: [(Str, Int)] = [], loft_notch: Notch = 4, water: Int = 40) -> Progress {
   patient_work(:bakery, fit: fit, notches: bakery_valves(loft_notch), water: water)
 }
+
+// The save of a trainee who's at the cottage, and has this record for call-out 12.
+pub fn with_call_out_12(record: Record) -> Progress {
+  var saved = Progress { call_out_number: 12 }
+  saved.records[:call_out] = record
+  saved
+}
+
+pub const some_work = Record { moves: [:turn(0, 3)] }
+pub const an_award = Record { award: :one_star }

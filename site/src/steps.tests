@@ -39,33 +39,12 @@ pub fn look_at_debrief(tab: BrowserTab) {
   tab.click("Back to the valves")
 }
 
-// What he can do to the work in a call-out, apart from handing it over or waiting.
-pub type Change =
-  | link
-  | other_house
-  | start_over
-  | new_house
-  | valve
-  | water
-  | radiator
-  | thermometer
-
-pub fn make(change: Change, tab: BrowserTab) {
-  match change {
-    :link => tab.visit("/?call-out=12")
-    :other_house => visit_house(tab, :alder_road)
-    :start_over => tab.click("Start over")
-    :new_house => tab.click("New house")
-    :valve => throttle(tab, "Bathroom", 1)
-    :water => tab.click("Cooler water")
-    :radiator => fit(tab, "Kitchen", "8000 W")
-    :thermometer => clip(tab, "Kitchen flow")
-  }
-
-  if tab.is_visible("Discard") { tab.click("Discard") }
-}
-
 pub fn text(tab: BrowserTab, selector: Str) -> Text { tab.texts(css(selector)).join(" | ") }
+
+pub fn selected(tab: BrowserTab) -> Text { text(tab, "[role=tab][aria-selected=true]") }
+
+// A set house has none.
+pub fn heading(tab: BrowserTab) -> Text { text(tab, ".job-card h2") }
 
 // Leaves the cottage's valves at 4, 3, 2 and 8, and its water at 41°, without waiting at all.
 pub fn rush_the_cottage(tab: BrowserTab) {

@@ -1,5 +1,5 @@
 import test_tabs { BrowserTab, css, open_tab, wait }
-import ./steps { click_times, settle, text, throttle, wait_three_steps }
+import ./steps { click_times, settle, text, throttle, visit_house, wait_three_steps }
 
 with test_tabs
 
@@ -39,6 +39,15 @@ test "touching a control stops the clock" {
   expect text(tab, ".elapsed") == "0 h 15 min"
 }
 
+test "a wait doesn't follow the trainee to another house" {
+  tab = open_tab("/")
+  tab.click("1 hour")
+  wait_three_steps()
+  visit_house(tab, :alder_road)
+  wait(5s)
+  expect text(tab, ".elapsed") == "0 h 00 min"
+}
+
 test "a valve stops at each end, and no water is drawn moving toward a closed one" {
   tab = open_tab("/")
   expect tab.is_disabled("Open the Kitchen valve a notch")
@@ -65,7 +74,7 @@ test "turning up the heat pump warms the bedroom, and roasts the rest" {
 
 test "each press moves its own valve by one notch, and nothing else" {
   tab = open_tab("/")
-  steps.visit_house(tab, :alder_road)
+  visit_house(tab, :alder_road)
   var notches = [8, 7, 1, 8, 0, 8]
   for room, name in tab.texts(css(".room h3")) {
     for (verb, step) in [("Open", 1), ("Close", -1), ("Close", -1), ("Open", 1)] {
@@ -85,7 +94,7 @@ test "in a narrow window, Shift+Tab doesn't leave the nursery's valve under the 
   set_time_limit(2m)
   tab = open_tab("/")
   tab.resize(600, 700)
-  steps.visit_house(tab, :bakery)
+  visit_house(tab, :bakery)
   tab.focus("Thermometer on the Loft return pipe")
   for _ in 0..10 { tab.press("shift+tab") }
   expect tab.is_focused("Close the Nursery valve a notch")
@@ -97,7 +106,7 @@ test "in a window of any shape, the toolbar covers no control that the keyboard 
   (width, height) = each((320, 570), (390, 740), (730, 400), (1000, 500), (1400, 450))
   tab = open_tab("/")
   tab.resize(width, height)
-  steps.visit_house(tab, :bakery)
+  visit_house(tab, :bakery)
   tab.focus("Survey")
   tab.press("shift+tab")
   while not tab.is_focused("Hand over") {

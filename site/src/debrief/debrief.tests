@@ -83,6 +83,19 @@ test "handing over stops the clock, and Escape goes back to the job" {
   expect text(tab, ".elapsed") == "0 h 15 min"
 }
 
+test "the bakery is balanced although its loft is cold, and the radiator gets the blame" {
+  tab = open_tab("/")
+  visit_house(tab, :bakery)
+  steps.rush_the_bakery(tab)
+  click_times(tab, "Cooler water", 4)
+  tab.click("Hand over")
+  expect text(tab, ".outcome h2") == "Balanced"
+  expect cells(tab, ".room-table", 6) == "Warm | ".repeat(7) + "Radiator too small, not your fault"
+
+  // By hand, 1700 W × (26 / 50)^1.3 is 727 W.
+  expect text(tab, ".sizing").starts_with("The loft loses 780 W, and its radiator gives 727 W")
+}
+
 test "with water above the goal, the bakery's cold loft doesn't make it a cold house" {
   tab = open_tab("/")
   visit_house(tab, :bakery)

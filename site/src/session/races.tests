@@ -1,7 +1,10 @@
 // A window has its own copy of the storage, and hears of another's writes a moment late. Here two
 // browsers play the windows, and the test carries the writes between them.
 import test_tabs { BrowserTab, open_blank_tab, open_tab, wait }
-import ./steps { Change, make, text, throttle, visit_house, wait_three_steps }
+import ../steps {
+  clock_step, look_at_debrief, rush_the_cottage, text, throttle, visit_house, wait_three_steps,
+}
+import ./changes { Change, make }
 
 with test_tabs
 
@@ -41,7 +44,7 @@ fn run_race(race: Race, timed: BrowserTab, changed: BrowserTab) {
   var change = written_since(earlier, changed)
   if race == :change_is_unheard { deliver(change, timed, is_heard: false) }
   before_step = all_stored(timed)
-  wait(steps.clock_step)
+  wait(clock_step)
 
   var step = written_since(before_step, timed)
   if race == :change_lands_last {
@@ -109,8 +112,8 @@ test "nothing that's done in one house lands in another, which this window hasn'
 test "an award doesn't land in another house, which this window hasn't heard of" {
   set_time_limit(2m)
   first = open_tab("/")
-  steps.rush_the_cottage(first)
-  if each(true, false) { steps.look_at_debrief(first) }
+  rush_the_cottage(first)
+  if each(true, false) { look_at_debrief(first) }
   second = second_window(first, "/?call-out=12")
 
   deliver(all_stored(second), first, is_heard: false)
