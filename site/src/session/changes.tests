@@ -13,7 +13,12 @@ pub fn ask(question: Question, tab: BrowserTab) {
   }
 }
 
-// What he can do to the work in a call-out, apart from handing it over or waiting.
+pub fn agree_to(question: Question, tab: BrowserTab) {
+  ask(question, tab)
+  tab.click("Discard")
+}
+
+// What he can do to the work in a call-out that has some, apart from handing it over or waiting.
 pub type Change =
   | link
   | other_house
@@ -26,15 +31,13 @@ pub type Change =
 
 pub fn make(change: Change, tab: BrowserTab) {
   match change {
-    :link => tab.visit("/?call-out=12")
+    :link => agree_to(:link, tab)
     :other_house => visit_house(tab, :alder_road)
-    :start_over => tab.click("Start over")
-    :new_house => tab.click("New house")
+    :start_over => agree_to(:start_over, tab)
+    :new_house => agree_to(:new_house, tab)
     :valve => throttle(tab, "Bathroom", 1)
     :water => tab.click("Cooler water")
     :radiator => fit(tab, "Kitchen", "8000 W")
     :thermometer => clip(tab, "Kitchen flow")
   }
-
-  if tab.is_visible("Discard") { tab.click("Discard") }
 }

@@ -3,8 +3,8 @@ import test_tabs { BrowserTab, css, open_tab, wait }
 import ../rules/call_out
 import ../rules/progress { Address }
 import ../saves { open_saved, overwrite_save, patient_work, read_save, some_work, with_call_out_12 }
-import ../steps { heading, selected, text, throttle, visit_house, wait_three_steps }
-import ./changes { Change, Question, ask, make }
+import ../steps { clock_step, heading, selected, text, throttle, visit_house, wait_three_steps }
+import ./changes { Change, Question, agree_to, ask, make }
 
 with test_tabs
 
@@ -32,53 +32,38 @@ test "time in another tab withdraws no question, any change does, and a link nev
   }
 }
 
-// What a trainee can do that changes his saved work.
-type Meddling = turn_valve | let_time_pass | go_elsewhere | work_elsewhere | take_new_house
-
-test "a yes discards nothing but time that another tab has added since the question was asked" {
-  (button, meddling) = (each("Start over", "New house"), each(Meddling.all))
-  (asking, other) = (open_tab("/"), open_tab("/"))
-  for address in [Address.cottage, :call_out] {
-    visit_house(asking, address)
-    throttle(asking, "Kitchen", 1)
+// Leaves a tab in call-out 37, with its kitchen's valve at 7, and Alder Road's too.
+fn open_with_work_in_two_houses() -> BrowserTab {
+  tab = open_tab("/?call-out=37")
+  for address in [Address.alder_road, :call_out] {
+    visit_house(tab, address)
+    throttle(tab, "Kitchen", 1)
   }
 
-  asking.click(button)
+  tab
+}
+
+test "a question that's withdrawn discards nothing, and he can ask again" {
+  set_time_limit(3m)
+  other = open_with_work_in_two_houses()
+  asking = open_tab("/")
+  ask(each(Question.all), asking)
   expect asking.is_visible("Discard")
-  match meddling {
-    :turn_valve => throttle(other, "Kitchen", 1)
-    :let_time_pass => other.click("15 min")
-    :go_elsewhere => visit_house(other, :cottage)
-    :work_elsewhere => {
-      visit_house(other, :alder_road)
-      throttle(other, "Kitchen", 1)
-    }
-    :take_new_house => {
-      other.click("New house")
-      other.click("Discard")
-      throttle(other, "Kitchen", 1)
-    }
-  }
 
+  make(each(Change.all), other)
+  expect not asking.is_visible("Discard")
+
+  // Wherever the change has led, there's now work that could be lost.
+  throttle(other, "Kitchen", 1)
+  saved = read_save(other)
   wait(1s)
-  if meddling == :let_time_pass {
-    asking.click("Discard")
-    expect text(other, ".elapsed, [aria-label=Kitchen] .notch") == "0 h 00 min | Valve 8"
-    visit_house(other, :cottage)
-    expect text(other, "[aria-label=Kitchen] .notch") == "Valve 7"
-  } else {
-    saved = read_save(other)
-    if asking.is_visible("Discard") { asking.click("Discard") }
-    expect read_save(asking) == saved
-  }
+  expect read_save(asking) == saved and not asking.is_disabled("Start over")
 
-  // He can still ask again.
-  asking.click("Start over")
-  asking.click("Discard")
+  agree_to(:start_over, asking)
   expect asking.is_disabled("Start over")
 }
 
-test "agreeing to start the cottage over doesn't wipe the house that another tab has gone to" {
+test "asking to start the cottage over doesn't wipe the house that another tab has gone to" {
   (first, second) = (open_tab("/"), open_tab("/"))
   for address in [Address.alder_road, :cottage] {
     visit_house(first, address)
@@ -86,13 +71,14 @@ test "agreeing to start the cottage over doesn't wipe the house that another tab
   }
 
   first.click("Start over")
+  expect first.is_visible("Discard")
   visit_house(second, :alder_road)
   wait(1s)
-  if first.is_visible("Discard") { first.click("Discard") }
+  expect not first.is_visible("Discard")
   expect text(second, "[aria-label=Kitchen] .notch") == "Valve 5"
 }
 
-test "a link's question is withdrawn if another tab changes anything" {
+test "a link's question over a set house is withdrawn too, and the tab follows the change" {
   asking = open_saved(with_call_out_12(some_work), address: "/?call-out=37")
   other = open_tab("/")
   expect asking.is_visible("Discard")
@@ -158,6 +144,22 @@ test "a link that has been answered says nothing of a later change" {
   expect alerts(asking) == ""
 }
 
+test "a yes discards the time that another tab has added since, and no other house's work" {
+  set_time_limit(2m)
+  other = open_with_work_in_two_houses()
+  asking = open_tab("/")
+  ask(each(Question.all), asking)
+  other.click("15 min")
+  wait(1s)
+  asking.click("Discard")
+  expect text(other, ".elapsed, [aria-label=Kitchen] .notch") == "0 h 00 min | Valve 8"
+  visit_house(other, :alder_road)
+  expect text(other, "[aria-label=Kitchen] .notch") == "Valve 7"
+
+  agree_to(:start_over, asking)
+  expect asking.is_disabled("Start over")
+}
+
 // The kitchen takes hours to settle, so this clock runs for more than a second.
 fn start_a_long_wait() -> BrowserTab {
   tab = open_tab("/?call-out=37")
@@ -181,7 +183,7 @@ test "a link's question outlasts another tab's wait" {
 test "a yes to a link ends another tab's wait, and both show the call-out as it's found" {
   first = start_a_long_wait()
   second = open_tab("/?call-out=12")
-  wait(200ms)
+  wait(clock_step * 5)
   expect text(first, ".settling") == "Not settled"
   second.click("Discard")
   wait(6s)
@@ -195,7 +197,7 @@ test "the question of starting over outlasts another tab's wait" {
   first = start_a_long_wait()
   second = open_tab("/")
   second.click("Start over")
-  wait(each(200ms, 6s))
+  wait(each(clock_step * 5, 6s))
   second.click("Discard")
   wait(6s)
   for tab in [first, second] {
