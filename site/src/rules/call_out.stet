@@ -77,5 +77,5 @@ fn invent_house(edit dice: random.Rng) -> House {
 // Gives a room a radiator that covers this percentage of its loss at the design temperature.
 fn sized(heated: Room, percent: Int) -> Room {
   wanted_watts = heated.heat_loss * percent / 100
-  Room { ..heated, catalog_watts: heated.catalog_watts * wanted_watts / heated.most_watts() }
+  heated.with_radiator(heated.catalog_watts * wanted_watts / heated.most_watts())
 }

@@ -38,7 +38,7 @@ pub fn House.with_radiator(self, index: Int, watts: Int) -> House {
   claim result.rooms_per_floor == @rooms_per_floor
 
   var changed = copy self
-  changed.rooms[index].catalog_watts = watts
+  changed.rooms[index] = @rooms[index].with_radiator(watts)
   changed
 }
 

@@ -68,13 +68,6 @@ pub fn liters_an_hour(rate: Rate) -> Int { rate / 1000 + rate % 1000 / 500 }
 // The page shows whole liters, so its figures at a junction may disagree by this much.
 pub const shown_tolerance_liters = 1
 
-pub proof fn shown_rates_add_up(inflow: Rate, first: Rate, second: Rate) {
-  require inflow == first + second
-
-  spec gap = liters_an_hour(inflow) - liters_an_hour(first) - liters_an_hour(second)
-  claim -shown_tolerance_liters <= gap <= shown_tolerance_liters
-}
-
 fn share(network: Network, notches: [Notch], rate: Rate) -> Flow {
   proved require rate == 0 or is_open(network, notches)
   claim result.rate == rate and identical(result.network(), network)

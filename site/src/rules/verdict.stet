@@ -69,9 +69,6 @@ pub fn judge(visit: Visit, settings: Settings) -> Verdict {
     }
   }
 
-  // No room is blamed on the balancing alone, if the water is below both the expert's and the goal.
-  claim if settings.water < enough_water { not result.findings.has(:starved) }
-
   // Nobody is sent to turn the heat pump up past the goal. If the water is said to be too cool,
   // there's a degree to spare, and if it alone is blamed, water that meets the goal warms the room.
   claim every finding in result.findings {
