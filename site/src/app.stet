@@ -20,10 +20,6 @@ claim before progress.Progress.earn(_, award) { progress.award_for returned awar
 // Whichever button leads there, work or an award is discarded only if the trainee has said yes.
 claim before progress.Progress.start_over(_) { dialog.confirm returned true }
 
-claim before progress.Progress.take_next_call_out(_) {
-  dialog.confirm returned true or progress.Record.is_blank returned true
-}
-
 claim before progress.Progress.open_call_out(_, number) {
   dialog.confirm returned true
     or progress.Progress.loses_nothing_by_opening(_, number) returned true

@@ -96,11 +96,12 @@ pub action start_over() {
 pub action take_next_call_out() {
   skip if running
 
-  if not @kept.record_at(:call_out).is_blank() {
+  number = @kept.next_call_out()
+  if not @kept.loses_nothing_by_opening(number) {
     if not await may_discard("You can't get the work back, and any award goes with it.") { return }
   }
 
-  if save(it => it.take_next_call_out()) { resume() }
+  if save(it => it.open_call_out(number)) { resume() }
 }
 
 // The link is taken out of the address first, so that a reload doesn't follow it again.

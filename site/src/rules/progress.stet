@@ -31,7 +31,7 @@ pub Award is Json {
 
 pub data Record { moves: List<Move> = [], award: Award = :unearned }
 
-pub fn Record.is_blank(self) -> Bool {
+fn Record.is_blank(self) -> Bool {
   // The page discards a blank record without asking.
   claim if result { @moves.is_empty() and @award == :unearned }
 
@@ -85,15 +85,11 @@ pub fn Progress.start_over(edit self) {
   @here().moves.clear()
 }
 
-pub fn Progress.take_next_call_out(edit self) {
-  // A new house starts with none of the last one's work, and has to earn its own award.
-  claim @record_at(:call_out).moves.is_empty() and @record_at(:call_out).award == :unearned
-  claim @differs_only_at(old self, :call_out)
-  claim @house_number() == if old @call_out_number == 9999 { 1 } else { old @call_out_number + 1 }
+// The call-out that "New house" opens.
+pub fn Progress.next_call_out(self) -> call_out.Number {
+  claim result == if @call_out_number == 9999 { 1 } else { @call_out_number + 1 }
 
-  @address = :call_out
-  @call_out_number = @call_out_number % call_out.last_number + 1
-  @records[:call_out] = Record {}
+  @call_out_number % call_out.last_number + 1
 }
 
 // Only one call-out is kept, so any other takes its place.
@@ -102,6 +98,11 @@ pub fn Progress.open_call_out(edit self, number: call_out.Number) {
   claim @house_number() == number
   claim @record_at(:call_out) == if is_his_own { old @record_at(:call_out) } else { Record {} }
   claim @differs_only_at(old self, :call_out)
+
+  // A new house starts with none of the last one's work, and has to earn its own award.
+  claim if number == old @next_call_out() {
+    @record_at(:call_out).moves.is_empty() and @record_at(:call_out).award == :unearned
+  }
 
   // What the page does without asking costs no house its work or its award.
   claim if old @loses_nothing_by_opening(number) {
