@@ -7,7 +7,8 @@ import ./debrief/debrief { Debrief }
 import ./foreman { Foreman }
 import ./job_card { JobCard }
 import ./rules/call_out
-import ./rules/progress { Address, Award }
+import ./rules/judging/awards { Award }
+import ./rules/progress { Address }
 import ./scene/scene { Scene }
 import ./session { LinkFailure }
 import ./toolbar { Toolbar }
@@ -15,7 +16,7 @@ import ./toolbar { Toolbar }
 with Copier = BrowserCopier {}
 
 // Whichever handler calls `earn`, it passes an award that the rules have just given.
-claim before progress.Progress.earn(_, award) { progress.award_for returned award }
+claim before progress.Progress.earn(_, award) { awards.award_for returned award }
 
 // Whichever button leads there, work or an award is discarded only if the trainee has said yes.
 claim before progress.Progress.start_over(_) { dialog.confirm returned true }

@@ -2,7 +2,7 @@
 import icons { Icon }
 import ./rules/advice
 import ./rules/job { Job }
-import ./rules/sizing { WrongRadiator }
+import ./rules/judging/sizing { WrongRadiator }
 import ./session
 
 pub view Foreman(starts_on: Bool) {

@@ -1,7 +1,7 @@
 // What the customer wants, and what counts as done.
 import ./copier { Copier }
 import ./rules/call_out
-import ./rules/sizing
+import ./rules/judging/sizing
 import ./session
 import ./survey { Survey }
 

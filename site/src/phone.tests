@@ -1,6 +1,7 @@
 // The page as a whole on a small screen. A part's own tests say how that part fits.
 import test_tabs { css, open_tab }
-import ./rules/progress { Address, Award, Progress, Record }
+import ./rules/judging/awards { Award }
+import ./rules/progress { Address, Progress, Record }
 import ./saves { open_saved }
 import ./steps { clip, visit_house }
 
@@ -20,9 +21,9 @@ test "the largest house and its debrief fit a phone" {
 
 test "all four tabs and their awards are in view on a phone" {
   set_time_limit(2m)
-  awards = each([Award.one_star, :one_star, :two_stars, :two_stars], [Award.tick; 4])
+  earned = each([Award.one_star, :one_star, :two_stars, :two_stars], [Award.tick; 4])
   var saved = Progress {}
-  for index, place in Address.all { saved.records[place] = Record { award: awards[index] } }
+  for index, place in Address.all { saved.records[place] = Record { award: earned[index] } }
 
   tab = open_saved(saved)
   for width in [320, 360, 414, 448, 543, 544] {

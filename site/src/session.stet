@@ -7,8 +7,9 @@ import ./rules/call_out
 import ./rules/diary { Move }
 import ./rules/house { Water }
 import ./rules/job { Job }
+import ./rules/judging/awards { Award }
 import ./rules/link
-import ./rules/progress { Address, Award, Progress }
+import ./rules/progress { Address, Progress }
 import ./rules/temperatures { step_minutes }
 import ./rules/thermometers { Spot }
 import ./rules/valve { Notch }
@@ -71,7 +72,7 @@ pub fn wait_minutes(minutes: Int) {
 pub fn wait_until_settled() { @waiting = :until_settled }
 
 pub fn hand_over() {
-  award = progress.award_for(@current)
+  award = awards.award_for(@current)
   if not save(it => it.earn(award)) { return }
 
   // With nothing new to list there's nothing to save, so an untouched house stays untouched.

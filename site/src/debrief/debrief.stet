@@ -2,9 +2,11 @@
 import icons { Icon }
 import widgets/dialog
 import ../rules/job { Job }
+import ../rules/judging/awards
+import ../rules/judging/fairness
+import ../rules/judging/sizing { WrongRadiator }
+import ../rules/judging/verdict { Outcome, Verdict }
 import ../rules/progress { Address }
-import ../rules/sizing { WrongRadiator }
-import ../rules/verdict { Outcome, Verdict }
 import ../session
 import ../wording { degrees }
 import ./rooms { RoomTable }
@@ -51,7 +53,7 @@ pub view Debrief(job: Job) {
 
 // The list of adjustments is a long way down, so its gist goes at the top.
 view Timing(job: Job) {
-  award = progress.award_for(job)
+  award = awards.award_for(job)
 
   if award == :two_stars {
     <p class="timing">
@@ -96,7 +98,7 @@ fn held_back_note(job: Job, room: Int) -> Text {
   own_air = home.settled_air(room, job.flow(), water)
   "The {home.rooms[room].name.lower_ascii()}'s radiator is too small, which isn't your fault. "
     + "But as the valves stand it settles at {degrees(own_air)}, "
-    + "where a fair share of water gives {degrees(home.fair_air(room, water))}."
+    + "where a fair share of water gives {degrees(fairness.fair_air(home, room, water))}."
 }
 
 fn wrong_radiator_note(job: Job, wrong: WrongRadiator) -> Text {

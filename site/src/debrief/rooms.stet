@@ -2,9 +2,9 @@
 import fields
 import extra/data_table { column }
 import ../rules/job { Job }
+import ../rules/judging/verdict { Finding }
 import ../rules/network { liters_an_hour }
 import ../rules/room { Room, design_water }
-import ../rules/verdict { Finding }
 import ../wording { degrees }
 
 data Line {

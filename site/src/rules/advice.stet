@@ -1,8 +1,9 @@
 // What an old hand would do next.
 import ./job { Job }
-import ./sizing { WrongRadiator }
+import ./judging/fairness
+import ./judging/sizing { WrongRadiator }
+import ./judging/verdict { Finding }
 import ./valve { Notch }
-import ./verdict { Finding }
 
 pub type Advice =
   | measure(room: Int)
@@ -17,7 +18,7 @@ pub type Advice =
 // Every turn of a valve that this suggests is toward the expert's, so it can't go in circles.
 pub fn next_step(job: Job) -> Advice {
   spec found = verdict.judge(job.visit, job.settings)
-  spec is_fair = job.visit.home.holds_none_back(job.settings)
+  spec is_fair = fairness.holds_none_back(job.visit.home, job.settings)
   spec is_well_fitted = sizing.has_none_wrong(job.visit)
   claim (result == :hand_over)
     == (job.is_settled() and found.outcome == :balanced and is_fair and is_well_fitted)

@@ -1,6 +1,6 @@
 import ./call_out
 import ./catalog
-import ./progress
+import ./judging/awards
 import ./samples { AnyHouse, AnySize, bakery_valves, loft }
 import ./thermometers { Side, Spot }
 
@@ -43,7 +43,7 @@ fn follow_to_the_end(edit job: Job) {
 fn expect_good_advice(sample: AnyHouse) {
   var job = Job(sample.visit())
   follow_to_the_end(edit job)
-  expect progress.award_for(job) == :one_star
+  expect awards.award_for(job) == :one_star
 }
 
 // Each room gets one of the sizes that it's offered.
@@ -58,7 +58,7 @@ fn expect_good_advice_after_fitting(sample: AnyHouse, sizes: [AnySize]) {
 
   var job = Job(visit)
   follow_to_the_end(edit job)
-  expect progress.award_for(job) == if has_upsized { :two_stars } else { :one_star }
+  expect awards.award_for(job) == if has_upsized { :two_stars } else { :one_star }
 }
 
 test "following the advice earns a star, from any settings in any house" (sample: AnyHouse) {
@@ -83,7 +83,7 @@ test "a radiator that only needless ones let meet the goal is replaced after the
   var job = Job(visit)
   follow_to_the_end(edit job)
   expect job.visit.home == job.visit.original.with_radiator(1, 5000)
-  expect progress.award_for(job) == :two_stars
+  expect awards.award_for(job) == :two_stars
 }
 
 test "a cold room isn't throttled, even when it takes the most water for its needs" {

@@ -1,5 +1,5 @@
 import ./job { Job }
-import ./verdict { judge }
+import ./judging/verdict { judge }
 
 test "a call-out starts cold, and can be put right at any water that the trainee is blamed for" (
   number: Number,

@@ -12,9 +12,6 @@ pub const hottest_water = 60
 const riser_meters = 3.0
 const main_meters = 4.0
 
-// The valves may cost an undersized radiator's room this many tenths of a degree.
-const forgiven_tenths = 5
-
 // The temperature of the water that leaves the heat pump, in whole degrees.
 pub type Water = Int where coolest_water <= it <= hottest_water
 
@@ -70,11 +67,6 @@ pub fn House.settled_air(self, index: Int, flow: Flow, water: Water) -> F64 {
   @rooms[index].settled_air(flow.through(index), F64(water))
 }
 
-// Where a room would settle on its fair share of this water.
-pub fn House.fair_air(self, index: Int, water: Water) -> F64 {
-  @rooms[index].settled_air(@rooms[index].fair_share(), F64(water))
-}
-
 // What the claims mean by a warm room: once it has settled, its thermometer reads its target or
 // more. The code doesn't call this, so a slip in the code can't change what's claimed.
 pub spec fn House.reaches_target(self, index: Int, flow: Flow, water: Water) -> Bool {
@@ -126,44 +118,6 @@ pub fn House.lowest_water(self, notches: [Notch]) -> Water? {
   }
 
   none
-}
-
-// What the claims mean by a room that's held back. As with `reaches_target`, no code calls this.
-spec fn House.holds_back(self, index: Int, settings: Settings) -> Bool {
-  require 0 <= index < @rooms.size
-
-  (heated, flow) = (@rooms[index], @flow(settings.notches))
-  own = room.tenths(heated.settled_air(flow.through(index), F64(settings.water)))
-  heated.most_watts() < heated.heat_loss
-    and settings.notches.get(index) != valve.closed
-    and own < heated.kind.target * 10
-    and room.tenths(heated.settled_air(heated.fair_share(), F64(settings.water))) > own + 5
-}
-
-pub spec fn House.holds_none_back(self, settings: Settings) -> Bool {
-  every index in 0..@rooms.size { not @holds_back(index, settings) }
-}
-
-// The cold rooms whose radiators are too small, and which the valves make colder still.
-pub fn House.held_back_rooms(self, settings: Settings) -> List<Int> {
-  claim result.is_empty() == @holds_none_back(settings)
-  claim every index: Int {
-    result.has(index) == (0 <= index < @rooms.size and @holds_back(index, settings))
-  }
-
-  flow = @flow(settings.notches)
-  var held_back = List<Int>()
-  for index, heated in @rooms {
-    invariant every found in held_back { 0 <= found < index and @holds_back(found, settings) }
-    invariant every done in 0..index { held_back.has(done) or not @holds_back(done, settings) }
-
-    if not heated.is_undersized() or settings.notches[index] == valve.closed { continue }
-    air = @settled_air(index, flow, settings.water)
-    lost = room.tenths(@fair_air(index, settings.water)) - room.tenths(air)
-    if not heated.is_warm_at(air) and lost > forgiven_tenths { held_back.push(index) }
-  }
-
-  held_back
 }
 
 fn House.riser_to(self, floor: Int) -> Network {

@@ -1,12 +1,13 @@
 // A visit in progress: the settings, the pretend time, and all that has happened so far.
 import ./expert
 import ./house { House, Settings, Water }
+import ./judging/fairness
+import ./judging/verdict { Verdict }
 import ./logbook { Adjustment, Control }
 import ./network { Flow }
 import ./temperatures { Reading, step_minutes }
 import ./thermometers { Kit, Spot }
 import ./valve { Notch }
-import ./verdict { Verdict }
 import ./visits { Visit }
 
 pub type Job {
@@ -100,7 +101,7 @@ pub fn Job.early_count(self) -> Int { @adjustments.count(it => it.was_early) }
 
 pub fn Job.verdict(self) -> Verdict { verdict.judge(@visit, @settings) }
 
-pub fn Job.held_back_rooms(self) -> List<Int> { @visit.home.held_back_rooms(@settings) }
+pub fn Job.held_back_rooms(self) -> List<Int> { fairness.held_back_rooms(@visit.home, @settings) }
 
 // All that a click does to the list of adjustments.
 spec fn logs_click(job: Job, log: [Adjustment], control: Control, from: Int, to: Int) -> Bool {

@@ -3,8 +3,7 @@ import json { Json }
 import ./call_out
 import ./diary { Move }
 import ./job { Job }
-import ./sizing
-import ./verdict
+import ./judging/awards { Award }
 import ./visits { Visit }
 
 pub table Address | title: Str {
@@ -14,19 +13,10 @@ pub table Address | title: Str {
   call_out        | "Call-out"
 }
 
-// Saved work has older names for two of the houses, and for two of the awards below.
+// Saved work has older names for these two houses.
 pub Address is Json {
   alder_road as "semi"
   bakery as "townhouse"
-}
-
-// From the lowest up. A balanced job earns the tick, or one star if it has no adjustment made too
-// early, no room held back and no wrong radiator. For two, it has also replaced an undersized one.
-pub type Award = unearned | tick | one_star | two_stars
-
-pub Award is Json {
-  tick as "balanced"
-  one_star as "flawless"
 }
 
 pub data Record { moves: List<Move> = [], award: Award = :unearned }
@@ -129,29 +119,6 @@ pub fn Progress.earn(edit self, award: Award) {
 
   edit record = @here()
   if Int(award) > Int(record.award) { record.award = award }
-}
-
-pub fn award_for(job: Job) -> Award {
-  spec is_balanced = verdict.judge(job.visit, job.settings).outcome == :balanced
-  spec is_unmarked = every made in job.adjustments { not made.was_early }
-  spec is_fair = job.visit.home.holds_none_back(job.settings)
-  spec earns_a_star = is_balanced and is_unmarked and is_fair and sizing.has_none_wrong(job.visit)
-  spec has_upsized = any room in 0..job.visit.home.rooms.size {
-    sizing.replaced_undersized(job.visit, room)
-  }
-
-  claim (result == :two_stars) == (earns_a_star and has_upsized)
-  claim (result == :one_star) == (earns_a_star and not has_upsized)
-  claim (result == :unearned) == not is_balanced
-
-  if job.verdict().outcome != :balanced { return :unearned }
-  if job.early_count() > 0 or not job.held_back_rooms().is_empty() { return :tick }
-  if not sizing.wrong_radiators(job.visit).is_empty() { return :tick }
-  for room in 0..job.visit.home.rooms.size {
-    if sizing.has_replaced_undersized(job.visit, room) { return :two_stars }
-  }
-
-  :one_star
 }
 
 fn Progress.here(edit self) -> edit Record { @records.get_or_insert(@address, Record {}) }

@@ -1,6 +1,6 @@
 // The houses that the trainee is sent to.
-import ./expert
 import ./catalog
+import ./expert
 import ./house { House, Settings, Water }
 import ./room { Room }
 

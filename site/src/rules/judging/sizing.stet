@@ -1,7 +1,7 @@
 // Judges the radiators that the trainee has fitted. That doesn't depend on his valves or water.
-import ./expert
-import ./catalog
-import ./visits { Visit }
+import ../catalog
+import ../expert
+import ../visits { Visit }
 
 // A new radiator may be this many watts over the right size.
 pub const forgiven_watts = 1000

@@ -1,4 +1,4 @@
-import ./samples { loft }
+import ../samples { loft }
 
 test "as it's found, the cottage's bedroom is starved" {
   visit = visits.cottage()

@@ -1,10 +1,10 @@
 // Judges a job. Nothing here is told the time or the present temperatures, so a verdict can only
 // depend on where the rooms settle.
-import ./house { Settings, Water }
-import ./network { Flow }
+import ../house { Settings, Water }
+import ../network { Flow }
+import ../valve
+import ../visits { Visit }
 import ./sizing
-import ./valve
-import ./visits { Visit }
 
 // Why a room is as it is. Only the last two put it down to the balancing.
 pub type Finding =

@@ -1,7 +1,7 @@
-import ./call_out
-import ./house { House }
-import ./samples { kitchen, loft, nursery }
-import ./valve { Notch }
+import ../call_out
+import ../house { House }
+import ../samples { kitchen, loft, nursery }
+import ../valve { Notch }
 
 fn bakery_with(fittings: [(Int, Int)]) -> Visit {
   var visit = visits.bakery()

@@ -1,7 +1,9 @@
-import ./expert
-import ./house { Settings }
-import ./room
-import ./samples { bakery_valves, loft, nursery }
+import ../call_out
+import ../expert
+import ../house { Settings }
+import ../room
+import ../samples { bakery_valves, loft, nursery }
+import ../visits { Visit }
 
 // Makes each change in a settled house, so that none is marked.
 fn patient_job(take visit: Visit, fittings: [(Int, Int)], settings: Settings) -> Job {
