@@ -5,7 +5,7 @@ const smallest = 1000
 const largest = 8000
 const step = 500
 
-// What the claims mean by a new radiator that's on offer. `original` is the room as it was found.
+// Checks `new_sizes`, `on_offer` and `Visit.offers`. `original` is the room as it was found.
 pub spec fn is_new_size(original: Room, watts: Int) -> Bool {
   1000 <= watts <= 8000
     and watts % 500 == 0

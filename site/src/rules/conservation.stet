@@ -57,18 +57,18 @@ pub spec fn Flow.network(self) -> Network {
   }
 }
 
-spec fn Flow.delivered_to(self, room: Int) -> Int {
+spec fn Flow.through_spec(self, room: Int) -> Int {
   claim if not @network().radiators().has(room) { result == 0 }
 
   match @onward {
     :radiator(fed) => if fed == room { @rate } else { 0 }
-    :pipe(_, beyond) => beyond.delivered_to(room)
-    :tee(first, second) => first.delivered_to(room) + second.delivered_to(room)
+    :pipe(_, beyond) => beyond.through_spec(room)
+    :tee(first, second) => first.through_spec(room) + second.through_spec(room)
   }
 }
 
 // The sum of `through` over some rooms.
-pub spec fn Flow.total_through(self, rooms: [Int]) -> Int { rooms.sum(room => @delivered_to(room)) }
+pub spec fn Flow.total_through(self, rooms: [Int]) -> Int { rooms.sum(room => @through_spec(room)) }
 
 pub spec fn Network.feeds_no_room_twice(self) -> Bool {
   match self {
@@ -92,7 +92,7 @@ pub proof fn radiators_take_it_all(flow: Flow) {
 proof fn branch_adds_up(branch: Flow, whole: Flow) {
   require branch.network().feeds_no_room_twice()
   require every room in branch.network().radiators() {
-    whole.delivered_to(room) == branch.delivered_to(room)
+    whole.through_spec(room) == branch.through_spec(room)
   }
 
   claim branch.rate == whole.total_through(branch.network().radiators())

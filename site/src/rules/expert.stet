@@ -10,7 +10,7 @@ import ./valve { Notch }
 // others or cooling the water could only make that room colder, so no notch is ever opened in vain,
 // and a room that wants more while wide open shows that no setting works.
 pub fn settings_for(home: House) -> Settings? {
-  claim if result is some(found) { home.warms_all_it_can(home.flow(found.notches), found.water) }
+  claim if result is some(found) { home.is_warm_spec(home.flow(found.notches), found.water) }
 
   var coolest: Settings? = none
   var notches = List.filled(home.rooms.size, Notch(1))
@@ -31,7 +31,7 @@ fn opened_until_warm(home: House, take notches: List<Notch>, water: Water) -> Li
 }
 
 fn first_wanting(home: House, flow: Flow, water: Water) -> Int? {
-  claim if result is none { home.warms_all_it_can(flow, water) }
+  claim if result is none { home.is_warm_spec(flow, water) }
 
   for index, room in home.rooms {
     // An undersized radiator can't warm its room, but the goal mustn't rely on starving it.

@@ -67,20 +67,13 @@ pub fn House.settled_air(self, index: Int, flow: Flow, water: Water) -> F64 {
   @rooms[index].settled_air(flow.through(index), F64(water))
 }
 
-// What the claims mean by a warm room: once it has settled, its thermometer reads its target or
-// more. The code doesn't call this, so a slip in the code can't change what's claimed.
+// Once a room has settled, its thermometer reads its target or more. This checks what the code
+// makes of `Room.is_warm_at`, in `is_short` and in the verdict.
 pub spec fn House.reaches_target(self, index: Int, flow: Flow, water: Water) -> Bool {
   require 0 <= index < @rooms.size
 
   heated = @rooms[index]
   room.tenths(heated.settled_air(flow.through(index), F64(water))) >= heated.kind.target * 10
-}
-
-// Every room reaches its target, apart from any whose radiator can't cover its loss.
-pub spec fn House.warms_all_it_can(self, flow: Flow, water: Water) -> Bool {
-  every index, heated in @rooms {
-    heated.most_watts() < heated.heat_loss or @reaches_target(index, flow, water)
-  }
 }
 
 // Whether a room settles below its target, although its radiator is large enough.
@@ -89,8 +82,15 @@ pub fn House.is_short(self, index: Int, flow: Flow, water: Water) -> Bool {
     and not @rooms[index].is_warm_at(@settled_air(index, flow, water))
 }
 
+// Every room reaches its target, apart from any whose radiator can't cover its loss.
+pub spec fn House.is_warm_spec(self, flow: Flow, water: Water) -> Bool {
+  every index, heated in @rooms {
+    heated.most_watts() < heated.heat_loss or @reaches_target(index, flow, water)
+  }
+}
+
 pub fn House.is_warm(self, flow: Flow, water: Water) -> Bool {
-  claim result == @warms_all_it_can(flow, water)
+  claim result == @is_warm_spec(flow, water)
 
   for index in 0..@rooms.size {
     if @is_short(index, flow, water) { return false }
@@ -104,11 +104,11 @@ pub fn House.is_warm(self, flow: Flow, water: Water) -> Bool {
 pub fn House.lowest_water(self, notches: [Notch]) -> Water? {
   spec solved = @flow(notches)
   claim if result is some(lowest) {
-    not notches.has(valve.closed) and @warms_all_it_can(solved, lowest)
+    not notches.has(valve.closed) and @is_warm_spec(solved, lowest)
   }
 
   claim every water in coolest_water..(result else hottest_water + 1) {
-    notches.has(valve.closed) or not @warms_all_it_can(solved, water)
+    notches.has(valve.closed) or not @is_warm_spec(solved, water)
   }
 
   if notches.has(valve.closed) { return none }

@@ -55,6 +55,7 @@ pub type Job {
     identical(@now, old @now) and identical(@past, old @past)
   }
 
+// Where the verdict takes a room to settle. This checks the readings that a job comes to rest at.
 spec fn judged_air(home: House, settings: Settings, index: Size) -> F64 {
   home.settled_air(index, home.flow(settings.notches), settings.water)
 }
@@ -103,7 +104,7 @@ pub fn Job.verdict(self) -> Verdict { verdict.judge(@visit, @settings) }
 
 pub fn Job.held_back_rooms(self) -> List<Int> { fairness.held_back_rooms(@visit.home, @settings) }
 
-// All that a click does to the list of adjustments.
+// All that a click does to the list of adjustments. This checks the three methods after it.
 spec fn logs_click(job: Job, log: [Adjustment], control: Control, from: Int, to: Int) -> Bool {
   (earlier, minute) = (job.adjustments, job.past.size * step_minutes)
   if from == to { return log == earlier }
@@ -187,7 +188,7 @@ pub fn Job.wait_a_step(edit self) {
   // The house comes to rest just when the simulation has brought it nearly there.
   claim identical(
     @now,
-    if temperatures.are_nearly_there(stepped, @settled) { @settled } else { stepped },
+    if temperatures.have_reached_spec(stepped, @settled) { @settled } else { stepped },
   )
 
   next = temperatures.after_step(@visit.home, @flow(), @settings.water, @now)

@@ -43,7 +43,7 @@ pub fn solve(network: Network, notches: [Notch]) -> Flow {
 pub fn Flow.through(self, room: Int) -> Rate {
   // No radiator gets water that the pump didn't send.
   claim result <= @rate
-  claim result == @delivered_to(room)
+  claim result == @through_spec(room)
 
   match @onward {
     :radiator(fed) => if fed == room { @rate } else { 0 }

@@ -44,7 +44,7 @@ pub fn after_step(home: House, flow: Flow, water: Water, now: [Reading]) -> List
 }
 
 // Every room, and both of its pipes, are within a twentieth of a degree of where they're heading.
-pub spec fn are_nearly_there(now: [Reading], goals: [Reading]) -> Bool {
+pub spec fn have_reached_spec(now: [Reading], goals: [Reading]) -> Bool {
   every index, reading in now {
     goals.get(index) is some(goal)
       and reading.air.is_near(goal.air, 0.05)
@@ -54,7 +54,7 @@ pub spec fn are_nearly_there(now: [Reading], goals: [Reading]) -> Bool {
 }
 
 pub fn have_reached(now: [Reading], goals: [Reading]) -> Bool {
-  claim result == are_nearly_there(now, goals)
+  claim result == have_reached_spec(now, goals)
 
   for index, reading in now {
     if not reading.is_near(goals[index]) { return false }

@@ -22,7 +22,7 @@ pub fn award_for(job: Job) -> Award {
   spec is_fair = fairness.holds_none_back(job.visit.home, job.settings)
   spec earns_a_star = is_balanced and is_unmarked and is_fair and sizing.has_none_wrong(job.visit)
   spec has_upsized = any room in 0..job.visit.home.rooms.size {
-    sizing.replaced_undersized(job.visit, room)
+    sizing.has_replaced_undersized_spec(job.visit, room)
   }
 
   claim (result == :two_stars) == (earns_a_star and has_upsized)

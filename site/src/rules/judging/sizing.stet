@@ -11,8 +11,7 @@ pub type Mistake = too_small | too_big | needless
 // `right_watts` is what belongs there: the right size, or the original if the new one is needless.
 pub data WrongRadiator { room: Int, mistake: Mistake, right_watts: Int }
 
-// The specs are what the claims mean. No code calls them, so a slip in it can't change a claim.
-pub spec fn replaced_undersized(visit: Visit, room: Int) -> Bool {
+pub spec fn has_replaced_undersized_spec(visit: Visit, room: Int) -> Bool {
   require 0 <= room < visit.home.rooms.size
 
   found = visit.original.rooms[room]
@@ -20,38 +19,32 @@ pub spec fn replaced_undersized(visit: Visit, room: Int) -> Bool {
     and visit.home.rooms[room].catalog_watts != found.catalog_watts
 }
 
-// With the radiators as they stand, even an expert needs water that's hotter than the goal.
-pub spec fn misses_goal(visit: Visit, room: Int) -> Bool {
-  require 0 <= room < visit.home.rooms.size
+pub fn has_replaced_undersized(visit: Visit, room: Int) -> Bool {
+  claim result == has_replaced_undersized_spec(visit, room)
 
-  replaced_undersized(visit, room) and visit.expert.water > visit.original_expert_water + 1
+  visit.has_new_radiator(room) and visit.original.rooms[room].is_undersized()
 }
 
+// With the radiators as they stand, even an expert needs water that's hotter than the goal.
+pub spec fn is_too_small_spec(visit: Visit, room: Int) -> Bool {
+  require 0 <= room < visit.home.rooms.size
+
+  has_replaced_undersized_spec(visit, room) and visit.expert.water > visit.original_expert_water + 1
+}
+
+pub fn is_too_small(visit: Visit, room: Int) -> Bool {
+  claim result == is_too_small_spec(visit, room)
+
+  has_replaced_undersized(visit, room) and visit.expert.water > visit.goal()
+}
+
+// Checks `right_size`.
 spec fn would_do(visit: Visit, room: Int, watts: Int) -> Bool {
   require 0 <= room < visit.home.rooms.size
 
   catalog.is_new_size(visit.original.rooms[room], watts)
     and expert.settings_for(visit.original.with_radiator(room, watts)) is some(settings)
     and settings.water <= visit.original_expert_water + 1
-}
-
-spec fn is_mistake(visit: Visit, room: Int, mistake: Mistake) -> Bool {
-  require 0 <= room < visit.home.rooms.size
-
-  (found, fitted) = (visit.original.rooms[room], visit.home.rooms[room].catalog_watts)
-  match mistake {
-    :too_small => misses_goal(visit, room)
-    :too_big => replaced_undersized(visit, room)
-      and not misses_goal(visit, room)
-      and fitted > right_size(visit, room) + 1000
-    :needless => fitted != found.catalog_watts and found.most_watts() >= found.heat_loss
-  }
-}
-
-pub spec fn has_none_wrong(visit: Visit) -> Bool {
-  every room in 0..visit.home.rooms.size {
-    every mistake: Mistake { not is_mistake(visit, room, mistake) }
-  }
 }
 
 // The smallest new radiator with which the goal can be met, with the others as they were found.
@@ -68,12 +61,35 @@ pub fn right_size(visit: Visit, room: Int) -> Int {
   panic("every undersized radiator's room has a right size")
 }
 
-pub fn has_replaced_undersized(visit: Visit, room: Int) -> Bool {
-  visit.has_new_radiator(room) and visit.original.rooms[room].is_undersized()
+// This and the next two check `wrong_radiators`.
+spec fn is_mistake(visit: Visit, room: Int, mistake: Mistake) -> Bool {
+  require 0 <= room < visit.home.rooms.size
+
+  (found, fitted) = (visit.original.rooms[room], visit.home.rooms[room].catalog_watts)
+  match mistake {
+    :too_small => is_too_small_spec(visit, room)
+    :too_big => has_replaced_undersized_spec(visit, room)
+      and not is_too_small_spec(visit, room)
+      and fitted > right_size(visit, room) + 1000
+    :needless => fitted != found.catalog_watts and found.most_watts() >= found.heat_loss
+  }
 }
 
-pub fn is_too_small(visit: Visit, room: Int) -> Bool {
-  has_replaced_undersized(visit, room) and visit.expert.water > visit.goal()
+pub spec fn has_none_wrong(visit: Visit) -> Bool {
+  every room in 0..visit.home.rooms.size {
+    every mistake: Mistake { not is_mistake(visit, room, mistake) }
+  }
+}
+
+spec fn is_true_of(visit: Visit, wrong: WrongRadiator) -> Bool {
+  0 <= wrong.room < visit.home.rooms.size
+    and is_mistake(visit, wrong.room, wrong.mistake)
+    and wrong.right_watts
+      == if wrong.mistake == :needless {
+        visit.original.rooms[wrong.room].catalog_watts
+      } else {
+        right_size(visit, wrong.room)
+      }
 }
 
 // They're in the order of the rooms, as the debrief's table is.
@@ -110,17 +126,6 @@ pub proof fn doing_as_told_is_never_wrong(visit: Visit, room: Int) {
       and expert.settings_for(visit.home) == visit.expert {
     has_none_wrong(visit)
   }
-}
-
-spec fn is_true_of(visit: Visit, wrong: WrongRadiator) -> Bool {
-  0 <= wrong.room < visit.home.rooms.size
-    and is_mistake(visit, wrong.room, wrong.mistake)
-    and wrong.right_watts
-      == if wrong.mistake == :needless {
-        visit.original.rooms[wrong.room].catalog_watts
-      } else {
-        right_size(visit, wrong.room)
-      }
 }
 
 fn wrong_radiator_in(visit: Visit, room: Int) -> WrongRadiator? {

@@ -47,15 +47,15 @@ pub fn judge(visit: Visit, settings: Settings) -> Verdict {
     is_open = settings.notches[index] != valve.closed
     is_cold = not home.reaches_target(index, solved, settings.water)
     is_big_enough = room.most_watts() >= room.heat_loss
-    misses_goal = sizing.misses_goal(visit, index)
-    is_let_down = is_open and is_cold and is_big_enough and not misses_goal
+    is_too_small = sizing.is_too_small_spec(visit, index)
+    is_let_down = is_open and is_cold and is_big_enough and not is_too_small
     is_too_cool = settings.water < enough_water
     has_its_share = home.reaches_target(index, solved, enough_water)
     match result.findings[index] {
       :shut_off => not is_open
       :warm => is_open and not is_cold
       :undersized => is_open and is_cold and not is_big_enough
-      :new_too_small => is_open and is_cold and is_big_enough and misses_goal
+      :new_too_small => is_open and is_cold and is_big_enough and is_too_small
       :water_too_cool => is_let_down and is_too_cool and has_its_share
       :starved => is_let_down and not is_too_cool
       :starved_and_too_cool => is_let_down and is_too_cool and not has_its_share
@@ -64,7 +64,7 @@ pub fn judge(visit: Visit, settings: Settings) -> Verdict {
 
   // Neither an undersized radiator nor a new one that's too small is blamed on the balancing.
   claim every index, room in home.rooms {
-    if room.is_undersized() or sizing.misses_goal(visit, index) {
+    if room.is_undersized() or sizing.is_too_small_spec(visit, index) {
       result.findings[index] is not :starved | :starved_and_too_cool
     }
   }
