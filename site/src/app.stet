@@ -6,11 +6,13 @@ import ./copier { BrowserCopier, Copier }
 import ./debrief/debrief { Debrief }
 import ./foreman { Foreman }
 import ./job_card { JobCard }
-import ./rules/call_out
 import ./rules/judging/awards { Award }
 import ./rules/progress { Address }
 import ./scene/scene { Scene }
-import ./session { LinkFailure }
+import ./session/controls
+import ./session/links
+import ./session/screen
+import ./session/store
 import ./toolbar { Toolbar }
 
 with Copier = BrowserCopier {}
@@ -34,35 +36,26 @@ view Page() {
         id="houses"
         aria-label="Houses"
         items={Address.all}
-        selected={session.address}
-        on.select={session.go_to(value)}
+        selected={store.address}
+        on.select={controls.go_to(value)}
       >
-        view label(place) { {place.title} <Medal award={session.award_at(place)}/> }
+        view label(place) { {place.title} <Medal award={store.award_at(place)}/> }
       </tabs.Tabs>
     </header>
     <main>
-      if session.link_failure is some(failure) {
-        <p class="alert warning link-failure" role="alert">{explain(failure)}</p>
+      if links.failure is some(failure) {
+        <p class="alert warning link-failure" role="alert">{failure}</p>
       }
       <tabs.Panel id="houses" class="workbench">
         <div class="site">
-          <Toolbar/><Scene/><Foreman key={session.address} starts_on={session.address == :cottage}/>
+          <Toolbar/><Scene/><Foreman key={store.address} starts_on={store.address == :cottage}/>
         </div>
         <aside><JobCard/><Logger/></aside>
       </tabs.Panel>
     </main>
-    if session.is_debriefing { <Debrief job={session.current}/> }
+    if screen.is_debriefing { <Debrief job={screen.job}/> }
     <dialog.ConfirmDialog/>
   </div>
-}
-
-fn explain(failure: LinkFailure) -> Text {
-  match failure {
-    :no_such_call_out =>
-      "There's no call-out with that number. They run from 1 to {call_out.last_number}."
-    :withdrawn(number) => "Call-out {number} wasn't opened, because something changed in "
-      + "another tab. Open its link again."
-  }
 }
 
 view Medal(award: Award) {

@@ -3,7 +3,7 @@ import icons { Icon }
 import ./rules/advice
 import ./rules/job { Job }
 import ./rules/judging/sizing { WrongRadiator }
-import ./session
+import ./session/screen
 
 pub view Foreman(starts_on: Bool) {
   var is_on = starts_on
@@ -11,7 +11,7 @@ pub view Foreman(starts_on: Bool) {
   <section class="foreman">
     <Icon name={icons.hard_hat}/>
     <p class="tip" class.muted={not @is_on} aria-live="polite">
-      if @is_on { {tip(session.current)} } else { "The foreman is in the van if you need him." }
+      if @is_on { {tip(screen.job)} } else { "The foreman is in the van if you need him." }
     </p>
     <label><input type="checkbox" role="switch" checked={edit @is_on}/>"Tips"</label>
   </section>

@@ -2,7 +2,10 @@
 import ./copier { Copier }
 import ./rules/call_out
 import ./rules/judging/sizing
-import ./session
+import ./session/links
+import ./session/questions
+import ./session/screen
+import ./session/store
 import ./survey { Survey }
 
 type Copying = untried | copied | refused(link: Text)
@@ -10,10 +13,10 @@ type Copying = untried | copied | refused(link: Text)
 pub view JobCard() {
   var shows_survey = false
 
-  visit = session.current.visit
+  visit = screen.job.visit
 
   <section class="job-card">
-    if session.house_number is some(number) { <CallOutHeading key={number} number={number}/> }
+    if store.house_number is some(number) { <CallOutHeading key={number} number={number}/> }
     <p class="complaint">"“{visit.complaint}”"</p>
     <p class="goal">
       "Leave every radiator on. Warm every room whose radiator is big enough, with water at "
@@ -28,11 +31,11 @@ pub view JobCard() {
     </p>
     <div class="row">
       <button class="small" on.click={@shows_survey = true}>"Survey"</button>
-      <button class="small" disabled={not session.has_begun} on.click={session.start_over()}>
+      <button class="small" disabled={not store.has_begun} on.click={questions.start_over()}>
         "Start over"
       </button>
-      if session.address == :call_out {
-        <button class="small" on.click={session.take_next_call_out()}>"New house"</button>
+      if store.address == :call_out {
+        <button class="small" on.click={questions.take_new_house()}>"New house"</button>
       }
     </div>
   </section>
@@ -48,7 +51,7 @@ view CallOutHeading(number: call_out.Number) {
   action copy_link() {
     skip if running
 
-    link = session.link_to(number)
+    link = links.link_to(number)
     @copying = :untried
     @copying = if await Copier.write(link) is :copied { :copied } else { :refused(link) }
   }

@@ -1,6 +1,8 @@
 // The heat pump's dial and the clock.
 import ./rules/house
-import ./session
+import ./session/clock
+import ./session/controls
+import ./session/screen
 import ./stepper { Stepper }
 import ./wording
 
@@ -9,12 +11,12 @@ pub view Toolbar() {
     <WaterDial/>
     <ClockFace/>
     <WaitButtons/>
-    <button class="primary" on.click={session.hand_over()}>"Hand over"</button>
+    <button class="primary" on.click={controls.hand_over()}>"Hand over"</button>
   </div>
 }
 
 view WaterDial() {
-  water = session.settings.water
+  water = screen.settings.water
 
   <div class="dial">
     <span class="caption">"Heat pump water"</span>
@@ -23,7 +25,7 @@ view WaterDial() {
       up="Hotter water"
       is_lowest={water == house.coolest_water}
       is_highest={water == house.hottest_water}
-      on.step={session.turn_water(value)}
+      on.step={controls.turn_water(value)}
     >
       <span class="water">"{water}°"</span>
     </Stepper>
@@ -31,12 +33,12 @@ view WaterDial() {
 }
 
 view ClockFace() {
-  is_settled = session.current.is_settled()
+  is_settled = screen.job.is_settled()
 
   <div class="clock">
     <span class="caption">"Time on site"</span>
     <div class="face">
-      <span class="elapsed">{wording.time(session.current.minute())}</span>
+      <span class="elapsed">{wording.time(screen.job.minute())}</span>
       <span
         role="status"
         class="settling badge"
@@ -53,9 +55,9 @@ view WaitButtons() {
   <div role="group" aria-labelledby="wait-caption">
     <span class="caption" id="wait-caption">"Let time pass"</span>
     <div class="face">
-      <button on.click={session.wait_minutes(15)}>"15 min"</button>
-      <button on.click={session.wait_minutes(60)}>"1 hour"</button>
-      <button disabled={session.current.is_settled()} on.click={session.wait_until_settled()}>
+      <button on.click={clock.wait_minutes(15)}>"15 min"</button>
+      <button on.click={clock.wait_minutes(60)}>"1 hour"</button>
+      <button disabled={screen.job.is_settled()} on.click={clock.wait_until_settled()}>
         "Until settled"
       </button>
     </div>

@@ -1,7 +1,7 @@
 // The charts that the trainee watches while he works.
 import ../rules/temperatures { step_minutes }
 import ../rules/thermometers { kit_size }
-import ../session
+import ../session/screen
 import ./chart { Chart }
 import ./plot
 
@@ -9,7 +9,7 @@ const steps_shown = 12 * 60 / step_minutes
 const width = 310
 
 pub view Logger() {
-  job = session.current
+  job = screen.job
   from_step = max(0, job.past.size - steps_shown)
   time = plot.time_axis(from_step * step_minutes, job.minute())
 

@@ -7,7 +7,10 @@ import ../rules/judging/fairness
 import ../rules/judging/sizing { WrongRadiator }
 import ../rules/judging/verdict { Outcome, Verdict }
 import ../rules/progress { Address }
-import ../session
+import ../session/controls
+import ../session/questions
+import ../session/screen
+import ../session/store
 import ../wording { degrees }
 import ./rooms { RoomTable }
 import ./timeline { Timeline }
@@ -16,7 +19,7 @@ import ./water { LowestWater }
 pub view Debrief(job: Job) {
   live judged = job.verdict()
 
-  <dialog.Dialog class="debrief" aria-label="Debrief" on.close={session.close_debrief()}>
+  <dialog.Dialog class="debrief" aria-label="Debrief" on.close={screen.close_debrief()}>
     <header class="outcome {@judged.outcome.name}">
       <Icon
         name={match @judged.outcome {
@@ -45,7 +48,7 @@ pub view Debrief(job: Job) {
     <RoomTable job={job} findings={@judged.findings}/>
     <Timeline job={job}/>
     <footer class="choices">
-      <button on.click={session.close_debrief()}>"Back to the valves"</button>
+      <button on.click={screen.close_debrief()}>"Back to the valves"</button>
       if @judged.outcome == :balanced { <NextHouse/> }
     </footer>
   </dialog.Dialog>
@@ -67,10 +70,10 @@ view Timing(job: Job) {
 }
 
 view NextHouse() {
-  if Address.all.get(Int(session.address) + 1) is some(next) {
-    <button class="primary" on.click={session.go_to(next)}>"Next house"</button>
+  if Address.all.get(Int(store.address) + 1) is some(next) {
+    <button class="primary" on.click={controls.go_to(next)}>"Next house"</button>
   } else {
-    <button class="primary" on.click={session.take_next_call_out()}>"Next house"</button>
+    <button class="primary" on.click={questions.take_new_house()}>"Next house"</button>
   }
 }
 

@@ -36,6 +36,9 @@ pub fn Visit.with_expert(
 // The hottest water that counts as a success.
 pub fn Visit.goal(self) -> Int { @original_expert_water + leeway }
 
+// A house is known by how it was found, since fitting a radiator changes `home`.
+pub fn Visit.is_same_house(self, other: Visit) -> Bool { @original == other.original }
+
 pub fn Visit.offers(self, room: Int, watts: Int) -> Bool {
   claim result
     == (@original.rooms.get(room) is some(found)

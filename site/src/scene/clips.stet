@@ -3,7 +3,8 @@ import icons { Icon }
 import ../rules/room { tenths }
 import ../rules/temperatures { Reading }
 import ../rules/thermometers { Side, Spot }
-import ../session
+import ../session/controls
+import ../session/screen
 import ../wording { degrees }
 
 pub view Clips(index: Int, name: Str, reading: Reading) {
@@ -11,7 +12,7 @@ pub view Clips(index: Int, name: Str, reading: Reading) {
     for side in Side.all {
       <ClipButton spot={Spot { room: index, side }} name={name} water={reading.on(side)}/>
     }
-    if Side.all.all(side => session.current.kit.is_on(Spot { room: index, side })) {
+    if Side.all.all(side => screen.job.kit.is_on(Spot { room: index, side })) {
       // The readings are rounded first, so that this is the difference between the two on show.
       <span class="drop">
         "{degrees(F64(tenths(reading.inlet) - tenths(reading.outlet)) / 10.0)} drop"
@@ -21,14 +22,14 @@ pub view Clips(index: Int, name: Str, reading: Reading) {
 }
 
 view ClipButton(spot: Spot, name: Str, water: F64) {
-  is_on = session.current.kit.is_on(spot)
+  is_on = screen.job.kit.is_on(spot)
 
   <button
     class="plain clip {spot.side.name}"
     aria-pressed={is_on}
     aria-label="Thermometer on the {name} {spot.side.label} pipe"
     aria-describedby="pipe-{spot.room}-{spot.side.name}"
-    on.click={session.toggle_clip(spot)}
+    on.click={controls.toggle_clip(spot)}
   >
     <Icon name={icons.thermometer}/>
     <span class="side">{spot.side.label}</span>

@@ -1,10 +1,11 @@
 // The sizes of radiator that a room can have. It gives the figures, and leaves the choice open.
 import widgets/menus
 import ../rules/catalog
-import ../session
+import ../session/controls
+import ../session/screen
 
 pub view RadiatorMenu(index: Int) {
-  visit = session.current.visit
+  visit = screen.job.visit
   (original, fitted) = (visit.original.rooms[index], visit.home.rooms[index].catalog_watts)
   facts = "The {original.name.lower_ascii()} loses {original.heat_loss} W. "
     + "Beside each size is the most that it can give with water at {visit.goal()}°. "
@@ -19,7 +20,7 @@ pub view RadiatorMenu(index: Int) {
       view label() { "Change radiator" }
       <p class="loss" aria-hidden="true">{facts}</p>
       for watts in catalog.on_offer(original) {
-        <menus.RadioItem checked={watts == fitted} on.click={session.fit_radiator(index, watts)}>
+        <menus.RadioItem checked={watts == fitted} on.click={controls.fit_radiator(index, watts)}>
           <span class="size">
             if watts == original.catalog_watts { "{watts} W, the original" } else { "{watts} W" }
           </span>

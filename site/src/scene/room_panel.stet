@@ -2,7 +2,8 @@
 import ../rules/room { Room }
 import ../rules/temperatures { Reading }
 import ../rules/valve
-import ../session
+import ../session/controls
+import ../session/screen
 import ../stepper { Stepper }
 import ../wording { degrees }
 import ./clips { Clips }
@@ -21,8 +22,8 @@ pub view RoomPanel(index: Int, heated: Room, reading: Reading) {
     aria-label={heated.name}
     style.--inlet-x={layout.tail_x(heated, :supply)}
     style.--outlet-x={layout.tail_x(heated, :back)}
-    style.--x={layout.room_x(session.home, index)}
-    style.--y={layout.room_y(session.home, index)}
+    style.--x={layout.room_x(screen.home, index)}
+    style.--y={layout.room_y(screen.home, index)}
   >
     <div class="climate">
       <h3>{heated.name}</h3>
@@ -42,7 +43,7 @@ fn comfort(heated: Room, air: F64) -> Text {
 }
 
 view Valve(index: Int, name: Str) {
-  notch = session.settings.notches[index]
+  notch = screen.settings.notches[index]
 
   <div class="valve">
     <Stepper
@@ -50,7 +51,7 @@ view Valve(index: Int, name: Str) {
       up="Open the {name} valve a notch"
       is_lowest={notch == valve.closed}
       is_highest={notch == valve.wide_open}
-      on.step={session.turn_valve(index, value)}
+      on.step={controls.turn_valve(index, value)}
     >
       <span class="notch">
         if notch == valve.closed { "Closed" } else { "Valve {notch}" }

@@ -1,6 +1,6 @@
 // The cutaway house. It's a picture with a panel of controls laid over each room.
 import ../rules/network { shown_tolerance_liters }
-import ../session
+import ../session/screen
 import ./backdrop { Backdrop }
 import ./flow_labels { FlowLabels }
 import ./interior { Radiator, Walls }
@@ -11,7 +11,7 @@ import ./room_panel { RoomPanel }
 pub view Scene() {
   var shows_flow = false
 
-  home = session.home
+  home = screen.home
 
   <div class="scene" style.--picture-width={layout.width(home)}>
     <svg
@@ -22,23 +22,23 @@ pub view Scene() {
       <Backdrop home={home}/>
       for index, room in home.rooms key index {
         <g transform="translate({room_x(home, index)} {room_y(home, index)})">
-          <Walls heated={room} air={session.current.now[index].air}/>
+          <Walls heated={room} air={screen.job.now[index].air}/>
         </g>
       }
-      <Pipework home={home} flow={session.flow}/>
-      <HeatPump home={home} water={session.settings.water} is_running={session.flow.rate > 0}/>
+      <Pipework home={home} flow={screen.flow}/>
+      <HeatPump home={home} water={screen.settings.water} is_running={screen.flow.rate > 0}/>
       for index, room in home.rooms key index {
         <g transform="translate({room_x(home, index)} {room_y(home, index)})">
           <Radiator
             heated={room}
-            reading={session.current.now[index]}
-            notch={session.settings.notches[index]}
-            is_new={session.current.visit.has_new_radiator(index)}
+            reading={screen.job.now[index]}
+            notch={screen.settings.notches[index]}
+            is_new={screen.job.visit.has_new_radiator(index)}
           />
         </g>
       }
       if @shows_flow {
-        <FlowLabels home={home} notches={session.settings.notches}/>
+        <FlowLabels home={home} notches={screen.settings.notches}/>
       }
     </svg>
     <label class="flow-switch">
@@ -51,7 +51,7 @@ pub view Scene() {
       </p>
     }
     for index, room in home.rooms key index {
-      <RoomPanel index={index} heated={room} reading={session.current.now[index]}/>
+      <RoomPanel index={index} heated={room} reading={screen.job.now[index]}/>
     }
   </div>
 }
